@@ -1,0 +1,14 @@
+test "case, outer spaces and the way that an accent is typed don't count" {
+  expect Name.read(each("béton b25", " Béton B25 ", "be\u{301}ton b25"))
+    == Name { key: "béton b25" }
+}
+
+test "a name isn't blank, and can't move the cursor" {
+  expect Name.read(each("", "  ", "a\nb", "a\u{1b}[2J")) is none
+}
+
+// Names are saved as their text.
+test "a name reads back as itself" (text: Text) {
+  name = Name.read(text) else return
+  expect Name.read("{name}") == name
+}
