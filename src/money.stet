@@ -1,5 +1,5 @@
 // The numbers in an estimate, and the one place where an amount is rounded.
-type FourPlaces = Decimal(4)
+pub type FourPlaces = Decimal(4)
 
 // The limits keep the product of a line's three numbers inside an i128.
 pub type Figure = FourPlaces where 0 <= it <= 999_999_999.9999  // a unit price or a quantity

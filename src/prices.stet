@@ -1,0 +1,162 @@
+// What the buyers keep up to date, and the questions that an estimator can ask of it.
+import json { Json }
+import ./money { Figure }
+import ./names { Name }
+
+pub type Days = Int where 0 <= it
+
+pub data Quote is Json { price: Figure, lead: Days? = none }
+
+// A search for the lowest price of a material. `within` is the longest lead time that will do.
+pub data Search is Json { material: Name, within: Days? = none }
+
+pub type Question = rate(Name) | quantity(Name) | cheapest(Search)
+pub Question is Json
+
+// That there was nothing to find is an answer too, and can go stale like any other.
+pub type Answer = nothing | figure(Figure) | offer(supplier: Name, price: Figure)
+pub Answer is Json
+
+pub type Update =
+  | rate(material: Name, price: Figure)
+  | quantity(item: Name, amount: Figure)
+  | quote(material: Name, supplier: Name, quote: Quote)
+  | withdraw(material: Name, supplier: Name)
+
+pub data Prices is Json {
+  rates: Map<Name, Figure> = Map(),
+  quantities: Map<Name, Figure> = Map(),
+  quotes: Map<Name, Map<Name, Quote>> = Map(),  // by material, and then by supplier
+}
+
+pub fn Answer.value(self) -> Figure? {
+  match self {
+    :nothing => none
+    :figure(figure) | :offer(_, figure) => figure
+  }
+}
+
+pub spec fn Prices.quote(self, material: Name, supplier: Name) -> Quote? {
+  offers = try @quotes.get(material)
+  offers.get(supplier)
+}
+
+// The price at which a supplier meets a search, if it does.
+spec fn Prices.offered(self, search: Search, supplier: Name) -> Figure? {
+  quote = try @quote(search.material, supplier)
+  limit = search.within else return quote.price
+  if quote.lead is some(days) and days <= limit { quote.price } else { none }
+}
+
+spec fn is_stated(answer: Answer, figure: Figure?) -> Bool {
+  if figure is some(stated) { answer == :figure(stated) } else { answer is :nothing }
+}
+
+// What it means for an answer to be true of these prices. In a tie, several are.
+pub spec fn Prices.bears_out(self, question: Question, answer: Answer) -> Bool {
+  match question {
+    :rate(material) => is_stated(answer, @rates.get(material))
+    :quantity(item) => is_stated(answer, @quantities.get(item))
+    :cheapest(search) => match answer {
+      :nothing => every supplier: Name { @offered(search, supplier) is none }
+      :figure(_) => false
+      :offer(chosen, lowest) => @offered(search, chosen) == lowest and every supplier: Name {
+        if @offered(search, supplier) is some(price) { lowest <= price }
+      }
+    }
+  }
+}
+
+// A quote that states no lead time can't be relied on to meet a deadline.
+fn Search.allows(self, quote: Quote) -> Bool {
+  limit = @within else return true
+  quote.lead is some(days) and days <= limit
+}
+
+fn Prices.cheapest(self, search: Search) -> Answer {
+  claim @bears_out(:cheapest(search), result)
+
+  offers = @quotes.get(search.material) else return :nothing
+  var best = Answer.nothing
+  for supplier, quote in offers {
+    invariant best is :nothing
+      or best is :offer(chosen, lowest) and @offered(search, chosen) == lowest
+    invariant every seen: Name {
+      if not _rest.has(seen) and @offered(search, seen) is some(price) {
+        best is :offer(_, lowest) and lowest <= price
+      }
+    }
+
+    if not search.allows(quote) { continue }
+    if best is :offer(_, lowest) and lowest <= quote.price { continue }
+    best = :offer(supplier, quote.price)
+  }
+
+  best
+}
+
+fn stated(figure: Figure?) -> Answer { :figure(figure else return :nothing) }
+
+pub fn Prices.answer(self, question: Question) -> Answer {
+  claim @bears_out(question, result)
+
+  match question {
+    :rate(material) => stated(@rates.get(material))
+    :quantity(item) => stated(@quantities.get(item))
+    :cheapest(search) => @cheapest(search)
+  }
+}
+
+pub fn Prices.find_quote(self, material: Name, supplier: Name) -> Quote? {
+  offers = try @quotes.get(material)
+  offers.get(supplier)
+}
+
+// Answers a question again. A supplier who was found before keeps its place in a tie.
+pub fn Prices.answer_again(self, question: Question, was: Answer) -> Answer {
+  claim @bears_out(question, result)
+  claim (result == was) == @bears_out(question, was)
+
+  now = @answer(question)
+  :cheapest(search) = question else return now
+  :offer(supplier, _) = was else return now
+  quote = @find_quote(search.material, supplier) else return now
+  if search.allows(quote) and now.value() == quote.price { return :offer(supplier, quote.price) }
+  now
+}
+
+// Whether an update is to the rate, the quantity or the quotes that a question is about.
+pub spec fn Update.concerns(self, question: Question) -> Bool {
+  match self {
+    :rate(material, _) => question == :rate(material)
+    :quantity(item, _) => question == :quantity(item)
+    :quote(material, _, _) | :withdraw(material, _) =>
+      question is :cheapest(search) and search.material == material
+  }
+}
+
+pub fn Prices.apply(edit self, update: Update) {
+  claim match update {
+    :rate(material, price) => @rates.get(material) == price
+    :quantity(item, amount) => @quantities.get(item) == amount
+    :quote(material, supplier, quote) => @quote(material, supplier) == quote
+    :withdraw(material, supplier) => @quote(material, supplier) is none
+  }
+
+  // The answers to other questions are as true as they were.
+  claim every question: Question {
+    every answer: Answer {
+      update.concerns(question)
+        or @bears_out(question, answer) == (old self).bears_out(question, answer)
+    }
+  }
+
+  match update {
+    :rate(material, price) => @rates[material] = price
+    :quantity(item, amount) => @quantities[item] = amount
+    :quote(material, supplier, quote) => @quotes.get_or_insert(material, Map())[supplier] = quote
+    :withdraw(material, supplier) => if edit @quotes.get(material) is some(offers) {
+      offers.swap_remove(supplier)
+    }
+  }
+}
