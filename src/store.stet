@@ -1,0 +1,81 @@
+// The shared folder. job.json is only ever replaced whole, so readers need no lock, and writers
+// take turns by an flock on job.lock.
+import file_details
+import io
+import json { Json }
+import unix
+import ./job { Job }
+
+// `wait` is how long to wait for a turn.
+pub data Store { folder: Path, wait: Duration }
+
+pub type Trouble = no_job | job_exists | busy | damaged(file: Text, reason: Text)
+
+pub Trouble is Shown {
+  fn text(self) -> Text {
+    match self {
+      :no_job => "there's no job in this folder: name one with --job, or start one with init"
+      :job_exists => "this folder already has a job"
+      :busy => "another command still has the folder locked, so nothing was changed"
+      :damaged(file, reason) => "{file} is damaged: {reason}"
+    }
+  }
+}
+
+const job_file = "job.json"
+
+// Colleagues can write to the folder, so a link in it mustn't lead to this user's other files.
+fn Store.path(self, name: Str) -> Path {
+  @folder.inside(name) else panic("our files have plain names")
+}
+
+// Makes new files as open as the folder is. Under the usual umask, the first user to create a file
+// would be the only one who could change it.
+fn Store.share_new_files(self) {
+  folder = file_details.metadata(@folder, follow: true) else fail Trouble.no_job
+  _ = unix.ProcessControl.umask(~folder.mode & 0o777)
+}
+
+fn decode<T: Json + Owned>(name: Str, contents: [u8]) -> T {
+  json.decode_saved<T>(contents) catch e { fail Trouble.damaged(name, "{e}") }
+}
+
+pub fn Store.create(self) {
+  io.make_folders(@folder)
+  @share_new_files()
+  io.save_new(
+    @path(job_file),
+    json.encode(Job.new()),
+    @wait,
+  ) catch io.Error { reason: :exists, .. } {
+    fail Trouble.job_exists
+  }
+}
+
+pub fn Store.load(self) -> Job {
+  contents = io.read(@path(job_file)) catch io.Error { reason: :missing, .. } {
+    fail Trouble.no_job
+  }
+
+  decode<Job>(job_file, contents)
+}
+
+// The lock lasts until the result is dropped, or the process dies. It's on a file because on NFS a
+// lock on a folder may not keep out other machines.
+fn Store.lock(self) -> io.File {
+  if not io.exists(@path(job_file)) { fail Trouble.no_job }
+
+  @share_new_files()
+  file = io.open_to_write(@path("job.lock"), durable: false)
+  file.lock(@wait) catch io.Error { reason: :busy, .. } { fail Trouble.busy }
+  file
+}
+
+// Every change to the job goes through here. If `change` fails, nothing is saved.
+pub fn Store.change<T: Owned, E>(self, change: fn(edit Job) -> T fails E) -> T {
+  _lock = @lock()
+  var job = @load()
+  outcome = change(edit job)
+  io.save(@path(job_file), json.encode(job))
+  outcome
+}
