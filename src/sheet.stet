@@ -118,3 +118,28 @@ pub fn Sheet.unpriced_lines(self) -> List<Name> {
 }
 
 pub fn Sheet.total(self) -> Cents { @lines.values().sum(line => line.worth(@readings)) }
+
+// Everything that the sheet consulted is still true of these prices.
+pub spec fn Sheet.stands_on(self, prices: Prices) -> Bool {
+  every question, answer in @readings { prices.bears_out(question, answer) }
+}
+
+pub fn Sheet.is_current(self, prices: Prices) -> Bool {
+  claim result == @stands_on(prices)
+
+  @readings.all((question, was) => prices.answer_again(question, was) == was)
+}
+
+// Returns the same lines, with every reading taken again.
+pub fn Sheet.refreshed(self, prices: Prices) -> Sheet {
+  claim result.stands_on(prices)
+  claim identical(result.lines, @lines)
+  claim every question: Question { result.readings.has(question) == @readings.has(question) }
+  claim every question, was in @readings {
+    (result.readings.get(question) == was) == prices.bears_out(question, was)
+  }
+
+  var readings: Readings = Map()
+  for question, was in @readings { readings[question] = prices.answer_again(question, was) }
+  Sheet { lines: @lines, readings }
+}

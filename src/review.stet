@@ -1,0 +1,92 @@
+// What has changed under a sheet, and what each change costs.
+import ./money { Cents, extend }
+import ./prices { Answer, Prices, Question }
+import ./sheet { Line, Readings, Sheet }
+
+// `cost` is what this change adds to the section's total.
+pub data Change { was: Answer, now: Answer, cost: Cents = 0 }
+
+pub type Changes = Map<Question, Change>
+
+pub data Review { changes: Changes, before: Sheet, after: Sheet }
+
+fn differences(before: Readings, after: Readings) -> Changes {
+  require every question, _ in before { after.has(question) }
+  claim every question: Question {
+    result.has(question) == (before.has(question) and before.get(question) != after.get(question))
+  }
+
+  claim every question, change in result {
+    before.get(question) == change.was and after.get(question) == change.now
+  }
+
+  claim total_cost(result) == 0
+
+  var changes: Changes = Map()
+  for question, was in before {
+    now = after[question]
+    if now != was { changes[question] = Change { was, now } }
+  }
+
+  changes
+}
+
+// What a line would be worth if only its quantity had changed.
+fn worth_at_old_price(line: Line, before: Readings, after: Readings) -> Cents {
+  quantity = line.quantity_in(after) else return 0
+  price = line.price_in(before) else return 0
+  extend(line.times, quantity, price)
+}
+
+spec fn total_cost(changes: Changes) -> Int { changes.values().sum(change => change.cost) }
+
+// Only the costs differ.
+spec fn are_same_changes(first: Changes, second: Changes) -> Bool {
+  every question: Question {
+    first.get(question)?.was == second.get(question)?.was
+      and first.get(question)?.now == second.get(question)?.now
+  }
+}
+
+fn charge(edit changes: Changes, question: Question?, cost: Cents) {
+  proved require cost == 0 or question is some(changed) and changes.has(changed)
+  claim total_cost(changes) == total_cost(old changes) + cost
+  claim are_same_changes(changes, old changes)
+
+  if edit changes.get(question else return) is some(change) { change.cost += cost }
+}
+
+// If both of a line's readings have changed, the new quantity is costed at the old price, and then
+// the new price on the new quantity.
+pub fn review(sheet: Sheet, prices: Prices) -> Review {
+  claim identical(result.before, sheet) and identical(result.after, sheet.refreshed(prices))
+
+  // It lists just the readings that no longer hold, each with what was seen and what's true now.
+  claim every question, was in sheet.readings {
+    result.changes.has(question) == not prices.bears_out(question, was)
+  }
+
+  claim every question, change in result.changes {
+    sheet.readings.get(question) == change.was and prices.bears_out(question, change.now)
+  }
+
+  // No cent of the difference goes unexplained, or is counted twice.
+  claim total_cost(result.changes) == result.after.total() - sheet.total()
+
+  after = sheet.refreshed(prices)
+  var changes = differences(sheet.readings, after.readings)
+  spec uncosted = changes
+  lines = sheet.lines.values()
+  for at, line in lines {
+    invariant are_same_changes(changes, uncosted)
+    invariant total_cost(changes)
+      == lines[..at].sum(done => done.worth(after.readings))
+        - lines[..at].sum(done => done.worth(sheet.readings))
+
+    midway = worth_at_old_price(line, sheet.readings, after.readings)
+    charge(edit changes, line.quantity_question(), midway - line.worth(sheet.readings))
+    charge(edit changes, line.price_question(), line.worth(after.readings) - midway)
+  }
+
+  Review { changes, before: sheet, after }
+}
