@@ -1,7 +1,9 @@
 // Each command returns its text and prints nothing, so a slow reader can't keep the folder locked.
+import ./names { Name }
 import ./options { Command }
 import ./prices { Quote, Update }
 import ./reports
+import ./sessions
 import ./store { Store }
 
 fn init(store: Store) -> Text {
@@ -14,6 +16,11 @@ fn update_prices(store: Store, update: Update) -> Text {
   reports.updated(update)
 }
 
+fn open(store: Store, name: Name) -> Text {
+  store.change((edit job) => job.open_section(name))
+  "Opened {name}.\n"
+}
+
 pub fn run(store: Store, command: Command) -> Text {
   match command {
     :init => init(store)
@@ -23,5 +30,11 @@ pub fn run(store: Store, command: Command) -> Text {
       update_prices(store, :quote(material, supplier, Quote { price, lead: terms.lead }))
     :withdraw(material, supplier) => update_prices(store, :withdraw(material, supplier))
     :prices => reports.price_list(store.load().prices)
+    :open(section) => open(store, section)
+    :look(section, topic) => sessions.look(store, section, topic.question())
+    :line(section, label, pricing) => sessions.set_line(store, section, label, pricing.line())
+    :remove(section, label) => sessions.remove_line(store, section, label)
+    :forget(section, topic) => sessions.forget(store, section, topic.question())
+    :show(section) => sessions.show(store, section)
   }
 }

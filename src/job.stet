@@ -2,17 +2,30 @@
 import json { Json }
 import ./names { Name }
 import ./prices { Prices, Update }
+import ./sheet { Sheet }
 
-pub type Job { pub readonly prices: Prices = Prices {} }
+// `session` numbers the file that has the section's work in progress.
+pub data Section is Json { session: Int, accepted: Sheet? = none }
+
+pub type Job {
+  pub readonly prices: Prices = Prices {},
+  pub readonly sections: Map<Name, Section> = Map(),
+  last_session: Int = 0,
+}
 
 pub Job is Json { is_saved = true }
 
-pub type Refusal = no_quote(material: Name, supplier: Name)
+pub type Refusal =
+  | no_quote(material: Name, supplier: Name)
+  | no_section(Name)
+  | section_exists(Name)
 
 pub Refusal is Shown {
   fn text(self) -> Text {
     match self {
       :no_quote(material, supplier) => "{supplier} has no quote for {material}"
+      :no_section(name) => "there's no section called {name}"
+      :section_exists(name) => "there's already a section called {name}"
     }
   }
 }
@@ -26,4 +39,15 @@ pub fn Job.update(edit self, update: Update) {
   }
 
   @prices.apply(update)
+}
+
+pub fn Job.section(self, name: Name) -> read Section {
+  @sections.get(name) else fail Refusal.no_section(name)
+}
+
+pub fn Job.open_section(edit self, name: Name) {
+  if @sections.has(name) { fail Refusal.section_exists(name) }
+
+  @last_session += 1
+  @sections[name] = Section { session: @last_session }
 }

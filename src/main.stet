@@ -6,6 +6,7 @@ import system
 import ./commands
 import ./job { Refusal }
 import ./options { Options }
+import ./sheet { EditError }
 import ./store { Store, Trouble }
 
 const exit_refused: u8 = 1
@@ -21,6 +22,7 @@ fn main() -> u8 {
   text = commands.run(Store { folder, wait: options.wait }, options.command) catch e {
     return match e {
       Refusal(refusal) => complain(exit_refused, "{refusal}")
+      EditError(mistake) => complain(exit_refused, "{mistake}")
       Trouble(trouble) => complain(exit_trouble, "{trouble}")
       io.Error(error) => complain(exit_trouble, "{error}")
     }

@@ -85,3 +85,73 @@ test "two buyers at once both keep their changes" with scenarios {
 test "whatever fails, a price is the old one or the new one" with scenarios {
   with_prices(() => check_all_or_nothing("rate ready-mix 150", reads: ["prices"]))
 }
+
+// The concrete section comes to 30,075.00, and hasn't been submitted.
+fn with_session(scene: fn()) {
+  with_prices(() => {
+    _ = bidday("open concrete")
+    _ = bidday("line concrete pour --times 1.05 --quantity slab --rate ready-mix")
+    _ = bidday("line concrete steel --times 85 --quantity slab --cheapest rebar --within 7")
+    _ = bidday("line concrete pump --price 900")
+    scene()
+  })
+}
+
+test "a session records what it consults, and keeps its first reading" with scenarios {
+  with_session(() => {
+    expect bidday("look concrete cheapest precast") == "cheapest precast: none\n"
+    _ = bidday("rate ready-mix 150")
+    expect bidday("line concrete cubes --times 2 --rate ready-mix") == """
+      rate ready-mix: 142.50 (stale, now 150.00)
+      cubes  2 x 142.50 (rate ready-mix)  285.00
+
+      """
+    _ = bidday("remove concrete cubes")
+    _ = bidday("look concrete quantity slab")
+    _ = bidday("look concrete rate sand")
+    _ = bidday("forget concrete rate sand")
+    expect bidday("show concrete") == """
+      pour   1.05 x 120 (slab) x 142.50 (rate ready-mix)            17,955.00
+      steel  85 x 120 (slab) x 1.10 (cheapest rebar within 7 days)  11,220.00
+      pump   900.00                                                    900.00
+      Total                                                         30,075.00
+
+      Consulted:
+        quantity slab: 120
+        rate ready-mix: 142.50 (stale, now 150.00)
+        cheapest rebar within 7 days: 1.10 from acme
+        cheapest precast: none
+
+      """
+  })
+}
+
+test "mistakes in a session are refused" with scenarios {
+  with_session(() => {
+    expect run_command("open Concrete") == complaint(1, "there's already a section called concrete")
+    expect run_command("look roof rate tile") == complaint(1, "there's no section called roof")
+    expect run_command("forget concrete quantity slab")
+      == complaint(1, "the line pour uses that, so change or remove the line first")
+    for pricing in ["", "--price 1 --rate sand", "--rate sand --within 3"] {
+      expect run_command("line concrete extra {pricing}").exit_code == 2
+    }
+  })
+}
+
+test "two edits of one session are both kept" with scenarios {
+  with_session(() => {
+    second = each("line concrete mesh --price 5", "remove concrete pump", "rate ready-mix 150")
+    check_concurrent(
+      "line concrete cubes --rate ready-mix",
+      second,
+      reads: ["show concrete"],
+      busy: ["busy"],
+    )
+  })
+}
+
+test "whatever fails, a line is saved with its reading or not at all" with scenarios {
+  with_session(() => check_all_or_nothing("line concrete ties --cheapest rebar", reads: [
+    "show concrete",
+  ]))
+}

@@ -1,8 +1,9 @@
 // The command line. The comments beside its fields and cases are the text of --help.
 import cli
-import ./money { Figure }
+import ./money { Factor, Figure }
 import ./names { Name }
-import ./prices { Days }
+import ./prices { Days, Question, Search }
+import ./sheet { Line, Source }
 
 // Prices one job's sections in a shared folder, and accepts each only on current prices.
 pub data Options {
@@ -20,9 +21,63 @@ pub type Command =
   | quote(material: Name, supplier: Name, price: Figure, Terms)  // add or replace a quote
   | withdraw(material: Name, supplier: Name)  // take a quote off offer
   | prices  // list all rates, quantities and quotes, outside any session
+  | open(section: Name)  // add a section to the bid, and start its pricing session
+  | look(section: Name, Topic)  // consult a rate, a quantity or a search, and record it
+  | line(section: Name, label: Name, Pricing)  // add or replace a line
+  | remove(section: Name, label: Name)  // remove a line
+  | forget(section: Name, Topic)  // strike a reading that nothing rests on from the record
+  | show(section: Name)  // print a session's lines and readings
 
 pub data Terms {
   lead: Days?,  // the lead time
 }
 
 pub Terms is cli.Cli { lead as "--lead DAYS" }
+
+pub type Topic =
+  | rate(material: Name)                // a material's rate
+  | quantity(item: Name)                // a measured quantity
+  | cheapest(material: Name, Deadline)  // the lowest quote for a material
+
+pub data Deadline {
+  within: Days?,  // only count quotes whose lead time is at most this
+}
+
+pub Deadline is cli.Cli { within as "--within DAYS" }
+
+pub fn Topic.question(self) -> Question {
+  match self {
+    :rate(material) => :rate(material)
+    :quantity(item) => :quantity(item)
+    :cheapest(material, deadline) => :cheapest(Search { material, within: deadline.within })
+  }
+}
+
+pub data Pricing {
+  times: Factor = 1,  // a count, or a factor such as 1.05 for waste
+  quantity: Name?,    // multiply by this measured quantity
+  rate: Name?,        // price it at this material's rate
+  cheapest: Name?,    // price it at this material's lowest quote
+  within: Days?,      // only count quotes whose lead time is at most this
+  price: Figure?,     // price it at a figure of your own
+}
+  where Int(rate is not none) + Int(cheapest is not none) + Int(price is not none) == 1,
+    "give exactly one of --rate, --cheapest and --price",
+    within is none or cheapest is not none, "--within goes with --cheapest"
+
+pub Pricing is cli.Cli {
+  quantity as "--quantity ITEM"
+  rate as "--rate MATERIAL"
+  cheapest as "--cheapest MATERIAL"
+  within as "--within DAYS"
+}
+
+fn Pricing.source(self) -> Source {
+  if @rate is some(material) { return :rate(material) }
+  if @cheapest is some(material) { return :cheapest(Search { material, within: @within }) }
+  :fixed(@price else panic("a Pricing has one source"))
+}
+
+pub fn Pricing.line(self) -> Line {
+  Line { times: @times, quantity: @quantity, price: @source() }
+}

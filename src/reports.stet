@@ -1,7 +1,9 @@
 // What the commands print.
 import unicode
-import ./money { price_text, quantity_text }
-import ./prices { Days, Prices, Update }
+import ./money { amount_text, price_text, quantity_text }
+import ./names { Name }
+import ./prices { Answer, Days, Prices, Question, Update }
+import ./sheet { Line, Sheet }
 
 fn days_text(days: Days) -> Text { days.with_noun("day", "days") }
 
@@ -38,4 +40,69 @@ pub fn price_list(prices: Prices) -> Text {
 
   if rows.is_empty() { return "There are no prices yet.\n" }
   unicode.format_table(rows, [:left, :left, :right])
+}
+
+fn question_text(question: Question) -> Text {
+  match question {
+    :rate(material) => "rate {material}"
+    :quantity(item) => "quantity {item}"
+    :cheapest(search) => {
+      deadline = if search.within is some(days) { " within {days_text(days)}" } else { "" }
+      "cheapest {search.material}{deadline}"
+    }
+  }
+}
+
+fn answer_text(question: Question, answer: Answer) -> Text {
+  match answer {
+    :nothing => "none"
+    :figure(amount) if question is :quantity(_) => quantity_text(amount)
+    :figure(price) => price_text(price)
+    :offer(supplier, price) => "{price_text(price)} from {supplier}"
+  }
+}
+
+// Shows the session's reading, and warns if it has been overtaken.
+pub fn reading(sheet: Sheet, prices: Prices, question: Question) -> Text {
+  was = sheet.readings[question]
+  now = prices.answer_again(question, was)
+  warning = if now == was { "" } else { " (stale, now {answer_text(question, now)})" }
+  "{question_text(question)}: {answer_text(question, was)}{warning}\n"
+}
+
+fn line_row(sheet: Sheet, label: Name, line: Line) -> List<Text> {
+  var factors = List<Text>()
+  if line.times != 1 { factors.push(quantity_text(line.times)) }
+  if line.quantity is some(item) {
+    quantity = line.quantity_in(sheet.readings).map(amount => quantity_text(amount))
+    factors.push("{quantity else "?"} ({item})")
+  }
+
+  price = line.price_in(sheet.readings).map(figure => price_text(figure)) else "?"
+  source = line.price_question().map(question => " ({question_text(question)})") else ""
+  factors.push("{price}{source}")
+  amount = line.amount(sheet.readings).map(cents => amount_text(cents)) else "unpriced"
+  ["{label}", factors.join(" x "), amount]
+}
+
+// Shows a line that has just been set, and what it consulted.
+pub fn line(sheet: Sheet, prices: Prices, label: Name) -> Text {
+  set = sheet.lines[label]
+  var text = ""
+  if set.quantity_question() is some(question) { text += reading(sheet, prices, question) }
+  if set.price_question() is some(question) { text += reading(sheet, prices, question) }
+  text + unicode.format_table([line_row(sheet, label, set)], [])
+}
+
+fn total_text(sheet: Sheet) -> Text {
+  if sheet.unpriced_lines().is_empty() { amount_text(sheet.total()) } else { "incomplete" }
+}
+
+pub fn worksheet(sheet: Sheet, prices: Prices) -> Text {
+  var rows = sheet.lines.map((label, line) => line_row(sheet, label, line))
+  rows.push(["Total", "", total_text(sheet)])
+  var text = unicode.format_table(rows, [:left, :left, :right])
+  if not sheet.readings.is_empty() { text += "\nConsulted:\n" }
+  for question, _ in sheet.readings { text += "  {reading(sheet, prices, question)}" }
+  text
 }

@@ -1,10 +1,12 @@
 // The shared folder. job.json is only ever replaced whole, so readers need no lock, and writers
-// take turns by an flock on job.lock.
+// take turns by an flock on job.lock. Each section's session is a file of its own, outside that
+// lock.
 import file_details
 import io
 import json { Json }
 import unix
-import ./job { Job }
+import ./job { Job, Section }
+import ./sheet { Sheet }
 
 // `wait` is how long to wait for a turn.
 pub data Store { folder: Path, wait: Duration }
@@ -22,7 +24,13 @@ pub Trouble is Shown {
   }
 }
 
+data Session { sheet: Sheet }
+
+Session is Json { is_saved = true }
+
 const job_file = "job.json"
+
+fn session_file(section: Section) -> Text { "session-{section.session}.json" }
 
 // Colleagues can write to the folder, so a link in it mustn't lead to this user's other files.
 fn Store.path(self, name: Str) -> Path {
@@ -78,4 +86,36 @@ pub fn Store.change<T: Owned, E>(self, change: fn(edit Job) -> T fails E) -> T {
   outcome = change(edit job)
   io.save(@path(job_file), json.encode(job))
   outcome
+}
+
+// A session that has no file starts from what was accepted.
+fn decode_session(section: Section, contents: [u8]?) -> Sheet {
+  saved = contents else return section.accepted else Sheet.new()
+  decode<Session>(session_file(section), saved).sheet
+}
+
+pub fn Store.load_session(self, section: Section) -> Sheet {
+  contents = io.read(@path(session_file(section))) catch io.Error { reason: :missing, .. } {
+    return decode_session(section, none)
+  }
+
+  decode_session(section, contents)
+}
+
+// Returns the sheet as it was saved. This waits only for another edit of the same session, and may
+// call `change` more than once.
+pub fn Store.change_session<E>(
+  self,
+  section: Section,
+  change: readonly fn(edit Sheet) fails E,
+) -> Sheet {
+  @share_new_files()
+  var sheet = Sheet.new()
+  io.update(@path(session_file(section)), wait: @wait, contents => {
+    sheet = decode_session(section, contents)
+    change(edit sheet)
+    json.encode(Session { sheet }).bytes
+  })
+
+  sheet
 }
