@@ -1,4 +1,5 @@
 // Each command returns its text and prints nothing, so a slow reader can't keep the folder locked.
+import ./money { amount_text }
 import ./names { Name }
 import ./options { Command }
 import ./prices { Quote, Update }
@@ -21,6 +22,16 @@ fn open(store: Store, name: Name) -> Text {
   "Opened {name}.\n"
 }
 
+fn submit(store: Store, name: Name) -> Text {
+  total = store.change((edit job) => {
+    sheet = store.load_session(job.section(name))
+    job.submit(name, sheet)
+    sheet.total()
+  })
+
+  "Accepted {name} at {amount_text(total)}.\n"
+}
+
 pub fn run(store: Store, command: Command) -> Text {
   match command {
     :init => init(store)
@@ -36,5 +47,7 @@ pub fn run(store: Store, command: Command) -> Text {
     :remove(section, label) => sessions.remove_line(store, section, label)
     :forget(section, topic) => sessions.forget(store, section, topic.question())
     :show(section) => sessions.show(store, section)
+    :submit(section) => submit(store, section)
+    :refresh(section) => sessions.refresh(store, section)
   }
 }

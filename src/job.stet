@@ -2,6 +2,7 @@
 import json { Json }
 import ./names { Name }
 import ./prices { Prices, Update }
+import ./review { Review, review }
 import ./sheet { Sheet }
 
 // `session` numbers the file that has the section's work in progress.
@@ -19,6 +20,8 @@ pub type Refusal =
   | no_quote(material: Name, supplier: Name)
   | no_section(Name)
   | section_exists(Name)
+  | no_lines
+  | unpriced(labels: List<Name>)
 
 pub Refusal is Shown {
   fn text(self) -> Text {
@@ -26,9 +29,14 @@ pub Refusal is Shown {
       :no_quote(material, supplier) => "{supplier} has no quote for {material}"
       :no_section(name) => "there's no section called {name}"
       :section_exists(name) => "there's already a section called {name}"
+      :no_lines => "the section has no lines"
+      :unpriced(labels) => "these lines are unpriced: {labels.map(label => "{label}").join(", ")}"
     }
   }
 }
+
+// A submission that came back, because something that it consulted has changed.
+pub data Returned { section: Name, review: Review }
 
 pub fn Job.new() -> Job { Job {} }
 
@@ -50,4 +58,28 @@ pub fn Job.open_section(edit self, name: Name) {
 
   @last_session += 1
   @sections[name] = Section { session: @last_session }
+}
+
+pub fn Job.submit(edit self, name: Name, sheet: Sheet) {
+  // A finished sheet is accepted if what it consulted still holds, and only then.
+  claim succeeds
+    == ((old @sections).has(name) and sheet.is_finished() and sheet.stands_on(old @prices))
+  claim if succeeds { identical(@sections[name].accepted, some(sheet)) }
+  claim if fails { identical(self, old self) }
+  claim identical(@prices, old @prices)
+  claim every other: Name {
+    other == name or identical(@sections.get(other), (old @sections).get(other))
+  }
+
+  if not @sections.has(name) { fail Refusal.no_section(name) }
+  if not sheet.is_current(@prices) {
+    fail Returned { section: name, review: review(sheet, @prices) }
+  }
+
+  if sheet.lines.is_empty() { fail Refusal.no_lines }
+
+  unpriced = sheet.unpriced_lines()
+  if not unpriced.is_empty() { fail Refusal.unpriced(unpriced) }
+
+  @sections[name].accepted = sheet
 }

@@ -4,8 +4,9 @@ import io
 import settings
 import system
 import ./commands
-import ./job { Refusal }
+import ./job { Refusal, Returned }
 import ./options { Options }
+import ./reports
 import ./sheet { EditError }
 import ./store { Store, Trouble }
 
@@ -16,11 +17,20 @@ fn complain(exit_code: u8, message: Str) -> u8 {
   io.report(exit_code, "bidday: {system.unquoted_line(message)}")
 }
 
+fn finish(exit_code: u8, text: Str) -> u8 {
+  io.with_stdout(print => print(text)) catch e {
+    return complain(exit_trouble, "the command finished, but its output was lost: {e}")
+  }
+
+  exit_code
+}
+
 fn main() -> u8 {
   options = cli.read<Options>("bidday") catch e { return cli.report(e) }
   folder = options.job?.path() else settings.path("BIDDAY_JOB") else "."
   text = commands.run(Store { folder, wait: options.wait }, options.command) catch e {
     return match e {
+      Returned(back) => finish(exit_refused, reports.returned(back.section, back.review))
       Refusal(refusal) => complain(exit_refused, "{refusal}")
       EditError(mistake) => complain(exit_refused, "{mistake}")
       Trouble(trouble) => complain(exit_trouble, "{trouble}")
@@ -28,9 +38,5 @@ fn main() -> u8 {
     }
   }
 
-  io.with_stdout(print => print(text)) catch e {
-    return complain(exit_trouble, "the command finished, but its output was lost: {e}")
-  }
-
-  0
+  finish(0, text)
 }

@@ -27,6 +27,8 @@ pub type Command =
   | remove(section: Name, label: Name)  // remove a line
   | forget(section: Name, Topic)  // strike a reading that nothing rests on from the record
   | show(section: Name)  // print a session's lines and readings
+  | submit(section: Name)  // have a section accepted, or returned with what has changed
+  | refresh(section: Name)  // take every reading again, and reprice the lines
 
 pub data Terms {
   lead: Days?,  // the lead time

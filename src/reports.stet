@@ -1,8 +1,9 @@
 // What the commands print.
 import unicode
-import ./money { amount_text, price_text, quantity_text }
+import ./money { amount_text, difference_text, price_text, quantity_text }
 import ./names { Name }
 import ./prices { Answer, Days, Prices, Question, Update }
+import ./review { Change, Review }
 import ./sheet { Line, Sheet }
 
 fn days_text(days: Days) -> Text { days.with_noun("day", "days") }
@@ -105,4 +106,32 @@ pub fn worksheet(sheet: Sheet, prices: Prices) -> Text {
   if not sheet.readings.is_empty() { text += "\nConsulted:\n" }
   for question, _ in sheet.readings { text += "  {reading(sheet, prices, question)}" }
   text
+}
+
+// A line that loses its price isn't a saving, so no figure is given for it.
+fn cost_text(change: Change, is_used: Bool) -> Text {
+  if is_used and change.now is :nothing { "unpriced" } else { difference_text(change.cost) }
+}
+
+pub fn changes(review: Review) -> Text {
+  used = review.before.questions_in_use()
+  var rows: List<List<Text>> = [["  Changed", "Was", "Now", "Cost"]]
+  for question, change in review.changes {
+    rows.push([
+      "  {question_text(question)}",
+      answer_text(question, change.was),
+      answer_text(question, change.now),
+      cost_text(change, used.has(question)),
+    ])
+  }
+
+  (before, after) = (review.before, review.after)
+  is_priced = before.unpriced_lines().is_empty() and after.unpriced_lines().is_empty()
+  cost = if is_priced { difference_text(after.total() - before.total()) } else { "unknown" }
+  rows.push(["  Total", total_text(before), total_text(after), cost])
+  unicode.format_table(rows, [:left, :left, :left, :right])
+}
+
+pub fn returned(name: Name, review: Review) -> Text {
+  "Returned {name}.\n{changes(review)}To take these up, refresh the section and submit it again.\n"
 }

@@ -2,40 +2,56 @@
 import ./names { Name }
 import ./prices { Prices, Question }
 import ./reports
+import ./review { review }
 import ./sheet { Line, Sheet }
 import ./store { Store }
 
-// Edits a section's session against one snapshot of the prices, and returns both.
+// Edits a section's session against one snapshot of the prices.
 fn edit_sheet<E>(
   store: Store,
   name: Name,
-  change: readonly fn(edit Sheet, Prices) fails E,
-) -> (Sheet, Prices) {
+  change: readonly fn(edit Sheet, Prices) -> Text fails E,
+) -> Text {
   job = store.load()
-  sheet = store.change_session(job.section(name), (edit sheet) => change(edit sheet, job.prices))
-  (sheet, job.prices)
+  store.change_session(job.section(name), (edit sheet) => change(edit sheet, job.prices))
 }
 
 pub fn look(store: Store, name: Name, question: Question) -> Text {
-  (saved, snapshot) =
-    edit_sheet(store, name, (edit sheet, prices) => { sheet.consult(prices, question) })
-  reports.reading(saved, snapshot, question)
+  edit_sheet(store, name, (edit sheet, prices) => {
+    sheet.consult(prices, question)
+    reports.reading(sheet, prices, question)
+  })
 }
 
 pub fn set_line(store: Store, name: Name, label: Name, line: Line) -> Text {
-  (saved, snapshot) =
-    edit_sheet(store, name, (edit sheet, prices) => { sheet.set_line(prices, label, line) })
-  reports.line(saved, snapshot, label)
+  edit_sheet(store, name, (edit sheet, prices) => {
+    sheet.set_line(prices, label, line)
+    reports.line(sheet, prices, label)
+  })
 }
 
 pub fn remove_line(store: Store, name: Name, label: Name) -> Text {
-  _ = edit_sheet(store, name, (edit sheet, _) => sheet.remove_line(label))
-  "Removed {label}. What it consulted is still on record.\n"
+  edit_sheet(store, name, (edit sheet, _) => {
+    sheet.remove_line(label)
+    "Removed {label}. What it consulted is still on record.\n"
+  })
 }
 
 pub fn forget(store: Store, name: Name, question: Question) -> Text {
-  _ = edit_sheet(store, name, (edit sheet, _) => sheet.forget(question))
-  "That reading is no longer on record.\n"
+  edit_sheet(store, name, (edit sheet, _) => {
+    sheet.forget(question)
+    "That reading is no longer on record.\n"
+  })
+}
+
+pub fn refresh(store: Store, name: Name) -> Text {
+  edit_sheet(store, name, (edit sheet, prices) => {
+    found = review(sheet, prices)
+    if found.changes.is_empty() { return "Nothing that {name} consulted has changed.\n" }
+
+    sheet = found.after
+    "Repriced {name}. It still has to be submitted.\n{reports.changes(found)}"
+  })
 }
 
 pub fn show(store: Store, name: Name) -> Text {

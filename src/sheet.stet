@@ -113,6 +113,21 @@ pub fn Sheet.forget(edit self, question: Question) {
   @readings.retain((other, _) => other != question)
 }
 
+pub fn Sheet.questions_in_use(self) -> Set<Question> {
+  var used = Set<Question>()
+  for _, line in @lines {
+    if line.quantity_question() is some(question) { used.add(question) }
+    if line.price_question() is some(question) { used.add(question) }
+  }
+
+  used
+}
+
+// It has lines, and every one of them is priced.
+pub spec fn Sheet.is_finished(self) -> Bool {
+  not @lines.is_empty() and every _, line in @lines { line.amount(@readings) is not none }
+}
+
 pub fn Sheet.unpriced_lines(self) -> List<Name> {
   @lines.filter_map((label, line) => if line.amount(@readings) is none { label } else { none })
 }

@@ -102,20 +102,19 @@ pub fn Store.load_session(self, section: Section) -> Sheet {
   decode_session(section, contents)
 }
 
-// Returns the sheet as it was saved. This waits only for another edit of the same session, and may
-// call `change` more than once.
-pub fn Store.change_session<E>(
+// This waits only for another edit of the same session, and may call `change` more than once.
+pub fn Store.change_session<T: Owned, E>(
   self,
   section: Section,
-  change: readonly fn(edit Sheet) fails E,
-) -> Sheet {
+  change: readonly fn(edit Sheet) -> T fails E,
+) -> T {
   @share_new_files()
-  var sheet = Sheet.new()
+  var outcome: T? = none
   io.update(@path(session_file(section)), wait: @wait, contents => {
-    sheet = decode_session(section, contents)
-    change(edit sheet)
+    var sheet = decode_session(section, contents)
+    outcome = change(edit sheet)
     json.encode(Session { sheet }).bytes
   })
 
-  sheet
+  outcome else panic("an update that succeeds has called its function")
 }
