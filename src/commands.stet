@@ -32,6 +32,11 @@ fn submit(store: Store, name: Name) -> Text {
   "Accepted {name} at {amount_text(total)}.\n"
 }
 
+fn summary(store: Store) -> Text {
+  job = store.load()
+  reports.summary(job, store.revised_sections(job))
+}
+
 pub fn run(store: Store, command: Command) -> Text {
   match command {
     :init => init(store)
@@ -46,8 +51,9 @@ pub fn run(store: Store, command: Command) -> Text {
     :line(section, label, pricing) => sessions.set_line(store, section, label, pricing.line())
     :remove(section, label) => sessions.remove_line(store, section, label)
     :forget(section, topic) => sessions.forget(store, section, topic.question())
-    :show(section) => sessions.show(store, section)
+    :show(section, version) => sessions.show(store, section, version.accepted)
     :submit(section) => submit(store, section)
     :refresh(section) => sessions.refresh(store, section)
+    :summary => summary(store)
   }
 }

@@ -1,5 +1,6 @@
 // One job's shared state, and the rules for changing it.
 import json { Json }
+import ./money { Cents }
 import ./names { Name }
 import ./prices { Prices, Update }
 import ./review { Review, review }
@@ -7,6 +8,14 @@ import ./sheet { Sheet }
 
 // `session` numbers the file that has the section's work in progress.
 pub data Section is Json { session: Int, accepted: Sheet? = none }
+
+// `revising` is current, but its session has work that hasn't been accepted.
+pub table Status | label: Str {
+  unsubmitted    | "not submitted"
+  stale          | "STALE"
+  revising       | "being revised"
+  current        | "current"
+}
 
 pub type Job {
   pub readonly prices: Prices = Prices {},
@@ -20,6 +29,7 @@ pub type Refusal =
   | no_quote(material: Name, supplier: Name)
   | no_section(Name)
   | section_exists(Name)
+  | never_accepted(Name)
   | no_lines
   | unpriced(labels: List<Name>)
 
@@ -29,6 +39,7 @@ pub Refusal is Shown {
       :no_quote(material, supplier) => "{supplier} has no quote for {material}"
       :no_section(name) => "there's no section called {name}"
       :section_exists(name) => "there's already a section called {name}"
+      :never_accepted(name) => "{name} has never been accepted"
       :no_lines => "the section has no lines"
       :unpriced(labels) => "these lines are unpriced: {labels.map(label => "{label}").join(", ")}"
     }
@@ -82,4 +93,21 @@ pub fn Job.submit(edit self, name: Name, sheet: Sheet) {
   if not unpriced.is_empty() { fail Refusal.unpriced(unpriced) }
 
   @sections[name].accepted = sheet
+}
+
+// `revised` has the sections whose sessions differ from what was accepted.
+pub fn Job.status(self, name: Name, revised: Set<Name>) -> Status {
+  require @sections.has(name)
+  claim (result is :unsubmitted) == (@sections[name].accepted is none)
+  claim (result is :stale)
+    == (@sections[name].accepted is some(sheet) and not sheet.stands_on(@prices))
+
+  sheet = @sections[name].accepted else return :unsubmitted
+  if not sheet.is_current(@prices) { return :stale }
+  if revised.has(name) { :revising } else { :current }
+}
+
+// The sum of the sections as they were accepted.
+pub fn Job.total(self) -> Cents {
+  @sections.values().sum(section => section.accepted?.total() else 0)
 }

@@ -214,3 +214,51 @@ test "an empty section isn't accepted" with scenarios {
     expect run_command("submit roof") == complaint(1, "the section has no lines")
   })
 }
+
+// Concrete and doors have both been accepted, and come to 32,475.00.
+fn with_bid(scene: fn()) {
+  with_session(() => {
+    _ = bidday("submit concrete")
+    _ = bidday("open doors")
+    _ = bidday("line doors fire-doors --times 4 --price 600")
+    _ = bidday("submit doors")
+    scene()
+  })
+}
+
+test "the summary marks what has gone stale, and what hasn't been submitted" with scenarios {
+  with_bid(() => {
+    _ = bidday("quantity slab 130")
+    _ = bidday("line doors closers --price 200")
+    _ = bidday("open roof")
+    expect bidday("summary") == """
+      Section   Status          Accepted  Since then
+      concrete  STALE          30,075.00   +2,431.25
+      doors     being revised   2,400.00
+      roof      not submitted
+      Total                    32,475.00
+
+      Since concrete was accepted:
+        Changed        Was        Now             Cost
+        quantity slab  120        130        +2,431.25
+        Total          30,075.00  32,506.25  +2,431.25
+
+      """
+    expect bidday("show doors").contains("closers")
+    expect not bidday("show doors --accepted").contains("closers")
+    expect run_command("show roof --accepted") == complaint(1, "roof has never been accepted")
+  })
+}
+
+test "a submission and a change at once act as if one came first" with scenarios {
+  with_session(() => {
+    other =
+      each("rate ready-mix 150", "quote rebar birch 1 --lead 1", "remove concrete pump", "summary")
+    (first, second) = each(("submit concrete", other), (other, "submit concrete"))
+    check_concurrent(first, second, reads: ["summary", "prices"], busy: ["locked", "busy"])
+  })
+}
+
+test "whatever fails, a section is accepted whole or not at all" with scenarios {
+  with_session(() => check_all_or_nothing("submit concrete", reads: ["summary"]))
+}

@@ -26,15 +26,22 @@ pub type Command =
   | line(section: Name, label: Name, Pricing)  // add or replace a line
   | remove(section: Name, label: Name)  // remove a line
   | forget(section: Name, Topic)  // strike a reading that nothing rests on from the record
-  | show(section: Name)  // print a session's lines and readings
+  | show(section: Name, Version)  // print a section's lines and readings
   | submit(section: Name)  // have a section accepted, or returned with what has changed
   | refresh(section: Name)  // take every reading again, and reprice the lines
+  | summary  // print the bid, and mark the sections that have gone stale
 
 pub data Terms {
   lead: Days?,  // the lead time
 }
 
 pub Terms is cli.Cli { lead as "--lead DAYS" }
+
+pub data Version {
+  accepted: Bool,  // as it was last accepted, in place of its session
+}
+
+pub Version is cli.Cli
 
 pub type Topic =
   | rate(material: Name)                // a material's rate

@@ -1,9 +1,10 @@
 // What the commands print.
 import unicode
+import ./job { Job }
 import ./money { amount_text, difference_text, price_text, quantity_text }
 import ./names { Name }
 import ./prices { Answer, Days, Prices, Question, Update }
-import ./review { Change, Review }
+import ./review { Change, Review, review }
 import ./sheet { Line, Sheet }
 
 fn days_text(days: Days) -> Text { days.with_noun("day", "days") }
@@ -113,10 +114,18 @@ fn cost_text(change: Change, is_used: Bool) -> Text {
   if is_used and change.now is :nothing { "unpriced" } else { difference_text(change.cost) }
 }
 
-pub fn changes(review: Review) -> Text {
-  used = review.before.questions_in_use()
+fn total_cost_text(found: Review) -> Text {
+  if found.before.unpriced_lines().is_empty() and found.after.unpriced_lines().is_empty() {
+    difference_text(found.after.total() - found.before.total())
+  } else {
+    "unknown"
+  }
+}
+
+pub fn changes(found: Review) -> Text {
+  used = found.before.questions_in_use()
   var rows: List<List<Text>> = [["  Changed", "Was", "Now", "Cost"]]
-  for question, change in review.changes {
+  for question, change in found.changes {
     rows.push([
       "  {question_text(question)}",
       answer_text(question, change.was),
@@ -125,13 +134,32 @@ pub fn changes(review: Review) -> Text {
     ])
   }
 
-  (before, after) = (review.before, review.after)
-  is_priced = before.unpriced_lines().is_empty() and after.unpriced_lines().is_empty()
-  cost = if is_priced { difference_text(after.total() - before.total()) } else { "unknown" }
-  rows.push(["  Total", total_text(before), total_text(after), cost])
+  rows.push(["  Total", total_text(found.before), total_text(found.after), total_cost_text(found)])
   unicode.format_table(rows, [:left, :left, :left, :right])
 }
 
-pub fn returned(name: Name, review: Review) -> Text {
-  "Returned {name}.\n{changes(review)}To take these up, refresh the section and submit it again.\n"
+pub fn returned(name: Name, found: Review) -> Text {
+  "Returned {name}.\n{changes(found)}To take these up, refresh the section and submit it again.\n"
+}
+
+pub fn summary(job: Job, revised: Set<Name>) -> Text {
+  var rows: List<List<Text>> = [["Section", "Status", "Accepted", "Since then"]]
+  var details = ""
+  for name, section in job.sections {
+    status = job.status(name, revised)
+    var row: List<Text> = ["{name}", status.label]
+    if section.accepted is some(sheet) {
+      row.push(amount_text(sheet.total()))
+      if status is :stale {
+        found = review(sheet, job.prices)
+        row.push(total_cost_text(found))
+        details += "\nSince {name} was accepted:\n{changes(found)}"
+      }
+    }
+
+    rows.push(row)
+  }
+
+  rows.push(["Total", "", amount_text(job.total())])
+  unicode.format_table(rows, [:left, :left, :right, :right]) + details
 }

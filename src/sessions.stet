@@ -1,4 +1,5 @@
 // The commands that an estimator prices with. None of them takes the folder's lock.
+import ./job { Refusal }
 import ./names { Name }
 import ./prices { Prices, Question }
 import ./reports
@@ -54,7 +55,12 @@ pub fn refresh(store: Store, name: Name) -> Text {
   })
 }
 
-pub fn show(store: Store, name: Name) -> Text {
+pub fn show(store: Store, name: Name, as_accepted: Bool) -> Text {
   job = store.load()
-  reports.worksheet(store.load_session(job.section(name)), job.prices)
+  section = job.section(name)
+  if not as_accepted {
+    return reports.worksheet(store.load_session(section), job.prices)
+  }
+
+  reports.worksheet(section.accepted else fail Refusal.never_accepted(name), job.prices)
 }

@@ -6,6 +6,7 @@ import io
 import json { Json }
 import unix
 import ./job { Job, Section }
+import ./names { Name }
 import ./sheet { Sheet }
 
 // `wait` is how long to wait for a turn.
@@ -100,6 +101,17 @@ pub fn Store.load_session(self, section: Section) -> Sheet {
   }
 
   decode_session(section, contents)
+}
+
+// Returns the accepted sections whose sessions have moved on since.
+pub fn Store.revised_sections(self, job: Job) -> Set<Name> {
+  var revised = Set<Name>()
+  for name, section in job.sections {
+    accepted = section.accepted else continue
+    if @load_session(section) != accepted { revised.add(name) }
+  }
+
+  revised
 }
 
 // This waits only for another edit of the same session, and may call `change` more than once.
