@@ -1,5 +1,5 @@
 // Each command returns its text and prints nothing, so a slow reader can't keep the folder locked.
-import ./money { amount_text }
+import ./money { Cents, amount_text }
 import ./names { Name }
 import ./options { Command }
 import ./prices { Quote, Update }
@@ -34,7 +34,15 @@ fn submit(store: Store, name: Name) -> Text {
 
 fn summary(store: Store) -> Text {
   job = store.load()
-  reports.summary(job, store.revised_sections(job))
+
+  // Sessions no longer count once the bid is sealed.
+  revised = if job.sealed_total is none { store.revised_sections(job) } else { Set<Name>() }
+  reports.summary(job, revised)
+}
+
+fn seal(store: Store, total: Cents) -> Text {
+  store.change((edit job) => job.seal(total, store.revised_sections(job)))
+  "Sealed at {amount_text(total)}.\n"
 }
 
 pub fn run(store: Store, command: Command) -> Text {
@@ -55,5 +63,6 @@ pub fn run(store: Store, command: Command) -> Text {
     :submit(section) => submit(store, section)
     :refresh(section) => sessions.refresh(store, section)
     :summary => summary(store)
+    :seal(total) => seal(store, total.cents)
   }
 }

@@ -1,6 +1,6 @@
 // One job's shared state, and the rules for changing it.
 import json { Json }
-import ./money { Cents }
+import ./money { Cents, amount_text }
 import ./names { Name }
 import ./prices { Prices, Update }
 import ./review { Review, review }
@@ -20,8 +20,13 @@ pub table Status | label: Str {
 pub type Job {
   pub readonly prices: Prices = Prices {},
   pub readonly sections: Map<Name, Section> = Map(),
+  pub readonly sealed_total: Cents? = none,
   last_session: Int = 0,
 }
+  // Nothing in a sealed job ever changes.
+  claim every method {
+    if (old self).sealed_total is not none { identical(self, old self) }
+  }
 
 pub Job is Json { is_saved = true }
 
@@ -32,6 +37,10 @@ pub type Refusal =
   | never_accepted(Name)
   | no_lines
   | unpriced(labels: List<Name>)
+  | no_sections
+  | not_current(section: Name, status: Status)
+  | wrong_total(stated: Cents, actual: Cents)
+  | sealed
 
 pub Refusal is Shown {
   fn text(self) -> Text {
@@ -42,6 +51,11 @@ pub Refusal is Shown {
       :never_accepted(name) => "{name} has never been accepted"
       :no_lines => "the section has no lines"
       :unpriced(labels) => "these lines are unpriced: {labels.map(label => "{label}").join(", ")}"
+      :no_sections => "the bid has no sections"
+      :not_current(section, status) => "{section} is {status.label}"
+      :wrong_total(stated, actual) =>
+        "the sections come to {amount_text(actual)}, not {amount_text(stated)}"
+      :sealed => "the bid is sealed"
     }
   }
 }
@@ -51,7 +65,15 @@ pub data Returned { section: Name, review: Review }
 
 pub fn Job.new() -> Job { Job {} }
 
+pub fn Job.check_unsealed(self) {
+  if @sealed_total is not none { fail Refusal.sealed }
+}
+
 pub fn Job.update(edit self, update: Update) {
+  claim identical(@sections, old @sections)
+
+  @check_unsealed()
+
   // A mistyped withdrawal would leave the real quote on offer, so the buyer has to hear of it.
   if update is :withdraw(material, supplier) and @prices.find_quote(material, supplier) is none {
     fail Refusal.no_quote(material, supplier)
@@ -65,6 +87,7 @@ pub fn Job.section(self, name: Name) -> read Section {
 }
 
 pub fn Job.open_section(edit self, name: Name) {
+  @check_unsealed()
   if @sections.has(name) { fail Refusal.section_exists(name) }
 
   @last_session += 1
@@ -74,7 +97,10 @@ pub fn Job.open_section(edit self, name: Name) {
 pub fn Job.submit(edit self, name: Name, sheet: Sheet) {
   // A finished sheet is accepted if what it consulted still holds, and only then.
   claim succeeds
-    == ((old @sections).has(name) and sheet.is_finished() and sheet.stands_on(old @prices))
+    == ((old @sealed_total) is none
+      and (old @sections).has(name)
+      and sheet.is_finished()
+      and sheet.stands_on(old @prices))
   claim if succeeds { identical(@sections[name].accepted, some(sheet)) }
   claim if fails { identical(self, old self) }
   claim identical(@prices, old @prices)
@@ -82,6 +108,7 @@ pub fn Job.submit(edit self, name: Name, sheet: Sheet) {
     other == name or identical(@sections.get(other), (old @sections).get(other))
   }
 
+  @check_unsealed()
   if not @sections.has(name) { fail Refusal.no_section(name) }
   if not sheet.is_current(@prices) {
     fail Returned { section: name, review: review(sheet, @prices) }
@@ -110,4 +137,55 @@ pub fn Job.status(self, name: Name, revised: Set<Name>) -> Status {
 // The sum of the sections as they were accepted.
 pub fn Job.total(self) -> Cents {
   @sections.values().sum(section => section.accepted?.total() else 0)
+}
+
+// Returns the first thing that stops the bid from being sealed.
+pub fn Job.obstacle(self, revised: Set<Name>) -> Refusal? {
+  if @sealed_total is not none { return :sealed }
+  if @sections.is_empty() { return :no_sections }
+  for name, _ in @sections {
+    status = @status(name, revised)
+    if status is not :current { return :not_current(name, status) }
+  }
+
+  none
+}
+
+spec fn Job.is_all_current(self) -> Bool {
+  every _, section in @sections { section.accepted is some(sheet) and sheet.stands_on(@prices) }
+}
+
+// The sum of every line of every accepted section.
+spec fn Job.sum_of_lines(self) -> Int {
+  @sections.values().sum(section => {
+    if section.accepted is some(sheet) {
+      sheet.lines.values().sum(line => line.worth(sheet.readings))
+    } else {
+      0
+    }
+  })
+}
+
+pub fn Job.seal(edit self, stated: Cents, revised: Set<Name>) {
+  claim succeeds
+    == ((old @sealed_total) is none
+      and not @sections.is_empty()
+      and @is_all_current()
+      and (every name, _ in @sections { not revised.has(name) })
+      and stated == @sum_of_lines())
+  claim @sealed_total == if succeeds { some(stated) } else { old @sealed_total }
+  claim identical(@sections, old @sections) and identical(@prices, old @prices)
+
+  if @obstacle(revised) is some(refusal) { fail refusal }
+
+  total = @total()
+  if stated != total { fail Refusal.wrong_total(stated, total) }
+
+  @sealed_total = total
+}
+
+// Only an edit of the saved file can make this false.
+pub fn Job.is_seal_intact(self) -> Bool {
+  total = @sealed_total else return true
+  total == @total() and @sections.all((name, _) => @status(name, Set()) is :current)
 }

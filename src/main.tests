@@ -243,6 +243,8 @@ test "the summary marks what has gone stale, and what hasn't been submitted" wit
         quantity slab  120        130        +2,431.25
         Total          30,075.00  32,506.25  +2,431.25
 
+      Not ready to seal: concrete is STALE.
+
       """
     expect bidday("show doors").contains("closers")
     expect not bidday("show doors --accepted").contains("closers")
@@ -261,4 +263,67 @@ test "a submission and a change at once act as if one came first" with scenarios
 
 test "whatever fails, a section is accepted whole or not at all" with scenarios {
   with_session(() => check_all_or_nothing("submit concrete", reads: ["summary"]))
+}
+
+test "a bid is sealed only when it's all current, at its exact total" with scenarios {
+  with_bid(() => {
+    _ = bidday("quote rebar birch 1.05 --lead 7")
+    expect run_command("seal 32475") == complaint(1, "concrete is STALE")
+    _ = bidday("refresh concrete")
+    expect run_command("seal 31965") == complaint(1, "concrete is STALE")
+    _ = bidday("submit concrete")
+    expect bidday("summary").ends_with("Ready to seal.\n")
+    expect run_command("seal 31965.01")
+      == complaint(1, "the sections come to 31,965.00, not 31,965.01")
+    expect bidday("seal 31,965.00") == "Sealed at 31,965.00.\n"
+    expect bidday("summary").ends_with("Sealed at 31,965.00.\n")
+  })
+}
+
+test "a bid isn't sealed while it would leave work out" with scenarios {
+  with_bid(() => {
+    _ = bidday("open roof")
+    expect run_command("seal 32475") == complaint(1, "roof is not submitted")
+    _ = bidday("line doors closers --price 200")
+    expect run_command("seal 32475") == complaint(1, "doors is being revised")
+  })
+}
+
+test "an empty bid isn't sealed" with scenarios {
+  with_prices(() => expect run_command("seal 0") == complaint(1, "the bid has no sections"))
+}
+
+test "a sealed bid refuses every change" with scenarios {
+  with_bid(() => {
+    _ = bidday("seal 32475")
+    sealed = read_file("job.json") else panic("the job was saved")
+    for command in [
+      "rate sand 1",
+      "withdraw rebar acme",
+      "open roof",
+      "line doors x --price 1",
+      "submit doors",
+      "seal 32475",
+    ] {
+      expect run_command(command) == complaint(1, "the bid is sealed")
+    }
+
+    expect read_file("job.json") == sealed
+
+    write_file("job.json", sealed.replace("600.0000", "599.0000"))
+    expect run_command("summary")
+      == complaint(3, "job.json is damaged: it has changed since it was sealed")
+  })
+}
+
+test "a seal and a change at once act as if one came first" with scenarios {
+  with_bid(() => {
+    other = each("quote rebar birch 1 --lead 1", "open roof", "submit doors")
+    (first, second) = each(("seal 32475", other), (other, "seal 32475"))
+    check_concurrent(first, second, reads: ["summary", "prices"], busy: ["locked"])
+  })
+}
+
+test "whatever fails, the bid is sealed or it isn't" with scenarios {
+  with_bid(() => check_all_or_nothing("seal 32475", reads: ["summary"]))
 }

@@ -1,6 +1,6 @@
 // The command line. The comments beside its fields and cases are the text of --help.
 import cli
-import ./money { Factor, Figure }
+import ./money { Cents, Factor, Figure, amount_text, read_amount }
 import ./names { Name }
 import ./prices { Days, Question, Search }
 import ./sheet { Line, Source }
@@ -30,12 +30,25 @@ pub type Command =
   | submit(section: Name)  // have a section accepted, or returned with what has changed
   | refresh(section: Name)  // take every reading again, and reprice the lines
   | summary  // print the bid, and mark the sections that have gone stale
+  | seal(total: Total)  // freeze the bid, if every section is current and they add up to TOTAL
 
 pub data Terms {
   lead: Days?,  // the lead time
 }
 
 pub Terms is cli.Cli { lead as "--lead DAYS" }
+
+pub data Total { cents: Cents }
+
+pub Total is Shown {
+  fn text(self) -> Text { amount_text(@cents) }
+}
+
+pub Total is FromText {
+  misfit = "must be an amount, such as 1,200.50"
+
+  fn read(text: Str) -> Total? { Total { cents: try read_amount(text) } }
+}
 
 pub data Version {
   accepted: Bool,  // as it was last accepted, in place of its session

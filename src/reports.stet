@@ -142,6 +142,12 @@ pub fn returned(name: Name, found: Review) -> Text {
   "Returned {name}.\n{changes(found)}To take these up, refresh the section and submit it again.\n"
 }
 
+fn verdict(job: Job, revised: Set<Name>) -> Text {
+  if job.sealed_total is some(total) { return "Sealed at {amount_text(total)}." }
+  if job.obstacle(revised) is some(obstacle) { return "Not ready to seal: {obstacle}." }
+  "Ready to seal."
+}
+
 pub fn summary(job: Job, revised: Set<Name>) -> Text {
   var rows: List<List<Text>> = [["Section", "Status", "Accepted", "Since then"]]
   var details = ""
@@ -161,5 +167,6 @@ pub fn summary(job: Job, revised: Set<Name>) -> Text {
   }
 
   rows.push(["Total", "", amount_text(job.total())])
-  unicode.format_table(rows, [:left, :left, :right, :right]) + details
+  sections = unicode.format_table(rows, [:left, :left, :right, :right])
+  "{sections}{details}\n{verdict(job, revised)}\n"
 }

@@ -14,6 +14,7 @@ fn edit_sheet<E>(
   change: readonly fn(edit Sheet, Prices) -> Text fails E,
 ) -> Text {
   job = store.load()
+  job.check_unsealed()
   store.change_session(job.section(name), (edit sheet) => change(edit sheet, job.prices))
 }
 

@@ -66,7 +66,12 @@ pub fn Store.load(self) -> Job {
     fail Trouble.no_job
   }
 
-  decode<Job>(job_file, contents)
+  job = decode<Job>(job_file, contents)
+  if not job.is_seal_intact() {
+    fail Trouble.damaged(job_file, "it has changed since it was sealed")
+  }
+
+  job
 }
 
 // The lock lasts until the result is dropped, or the process dies. It's on a file because on NFS a
