@@ -32,6 +32,16 @@ fn submit(store: Store, name: Name) -> Text {
   "Accepted {name} at {amount_text(total)}.\n"
 }
 
+fn discard(store: Store, name: Name) -> Text {
+  store.discard_session(name)
+  "Discarded the work on {name} that hadn't been accepted.\n"
+}
+
+fn drop(store: Store, name: Name) -> Text {
+  store.change((edit job) => job.drop_section(name))
+  "Dropped {name} from the bid.\n"
+}
+
 fn summary(store: Store) -> Text {
   job = store.load()
 
@@ -62,6 +72,8 @@ pub fn run(store: Store, command: Command) -> Text {
     :show(section, version) => sessions.show(store, section, version.accepted)
     :submit(section) => submit(store, section)
     :refresh(section) => sessions.refresh(store, section)
+    :discard(section) => discard(store, section)
+    :drop(section) => drop(store, section)
     :summary => summary(store)
     :seal(total) => seal(store, total.cents)
   }

@@ -21,7 +21,7 @@ pub type Job {
   pub readonly prices: Prices = Prices {},
   pub readonly sections: Map<Name, Section> = Map(),
   pub readonly sealed_total: Cents? = none,
-  last_session: Int = 0,
+  last_session: Int = 0,  // Numbers aren't reused, so a dropped section's work can't come back.
 }
   // Nothing in a sealed job ever changes.
   claim every method {
@@ -63,6 +63,9 @@ pub Refusal is Shown {
 // A submission that came back, because something that it consulted has changed.
 pub data Returned { section: Name, review: Review }
 
+// What a session starts from, and goes back to if it's discarded.
+pub fn Section.baseline(self) -> Sheet { @accepted else Sheet.new() }
+
 pub fn Job.new() -> Job { Job {} }
 
 pub fn Job.check_unsealed(self) {
@@ -92,6 +95,13 @@ pub fn Job.open_section(edit self, name: Name) {
 
   @last_session += 1
   @sections[name] = Section { session: @last_session }
+}
+
+pub fn Job.drop_section(edit self, name: Name) {
+  @check_unsealed()
+  if not @sections.has(name) { fail Refusal.no_section(name) }
+
+  @sections.retain((other, _) => other != name)
 }
 
 pub fn Job.submit(edit self, name: Name, sheet: Sheet) {

@@ -303,6 +303,8 @@ test "a sealed bid refuses every change" with scenarios {
       "open roof",
       "line doors x --price 1",
       "submit doors",
+      "discard doors",
+      "drop doors",
       "seal 32475",
     ] {
       expect run_command(command) == complaint(1, "the bid is sealed")
@@ -326,4 +328,35 @@ test "a seal and a change at once act as if one came first" with scenarios {
 
 test "whatever fails, the bid is sealed or it isn't" with scenarios {
   with_bid(() => check_all_or_nothing("seal 32475", reads: ["summary"]))
+}
+
+test "abandoned work can be discarded or dropped, to let the bid be sealed" with scenarios {
+  with_bid(() => {
+    _ = bidday("line doors closers --price 200")
+    _ = bidday("open roof")
+    write_file("session-1.json", "")
+    expect run_command("seal 32475").stderr.starts_with("bidday: session-1.json is damaged")
+    _ = bidday("discard concrete")
+    _ = bidday("discard doors")
+    _ = bidday("drop roof")
+    expect run_command("drop roof") == complaint(1, "there's no section called roof")
+    expect bidday("seal 32475") == "Sealed at 32,475.00.\n"
+  })
+}
+
+test "a section that's dropped and opened again starts empty" with scenarios {
+  with_bid(() => {
+    _ = bidday("drop doors")
+    _ = bidday("open doors")
+    expect bidday("show doors") == "Total    0.00\n"
+  })
+}
+
+test "a discard and other work on its section act as if one came first" with scenarios {
+  with_bid(() => {
+    _ = bidday("line doors closers --price 200")
+    other = each("submit doors", "line doors hinges --price 50", "seal 32475")
+    (first, second) = each(("discard doors", other), (other, "discard doors"))
+    check_concurrent(first, second, reads: ["summary", "show doors"], busy: ["locked", "busy"])
+  })
 }

@@ -29,6 +29,8 @@ pub type Command =
   | show(section: Name, Version)  // print a section's lines and readings
   | submit(section: Name)  // have a section accepted, or returned with what has changed
   | refresh(section: Name)  // take every reading again, and reprice the lines
+  | discard(section: Name)  // throw away a session's work since the section was last accepted
+  | drop(section: Name)  // take a section out of the bid
   | summary  // print the bid, and mark the sections that have gone stale
   | seal(total: Total)  // freeze the bid, if every section is current and they add up to TOTAL
 

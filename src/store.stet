@@ -94,9 +94,8 @@ pub fn Store.change<T: Owned, E>(self, change: fn(edit Job) -> T fails E) -> T {
   outcome
 }
 
-// A session that has no file starts from what was accepted.
 fn decode_session(section: Section, contents: [u8]?) -> Sheet {
-  saved = contents else return section.accepted else Sheet.new()
+  saved = contents else return section.baseline()
   decode<Session>(session_file(section), saved).sheet
 }
 
@@ -134,4 +133,16 @@ pub fn Store.change_session<T: Owned, E>(
   })
 
   outcome else panic("an update that succeeds has called its function")
+}
+
+// This holds the folder's lock, so that a submission can't move the baseline meanwhile. It doesn't
+// decode the session, so it also clears one that's damaged.
+pub fn Store.discard_session(self, name: Name) {
+  _lock = @lock()
+  job = @load()
+  job.check_unsealed()
+  section = job.section(name)
+  io.update(@path(session_file(section)), wait: @wait, _ => {
+    json.encode(Session { sheet: section.baseline() }).bytes
+  })
 }
