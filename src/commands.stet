@@ -1,7 +1,9 @@
 // Each command returns its text and prints nothing, so a slow reader can't keep the folder locked.
+import io
 import ./money { Cents, amount_text }
 import ./names { Name }
 import ./options { Command }
+import ./price_file
 import ./prices { Quote, Update }
 import ./reports
 import ./sessions
@@ -15,6 +17,13 @@ fn init(store: Store) -> Text {
 fn update_prices(store: Store, update: Update) -> Text {
   store.change((edit job) => job.update(update))
   reports.updated(update)
+}
+
+// The file is read before the lock is taken, since it may be a slow pipe.
+fn import_prices(store: Store, file: Path?) -> Text {
+  updates = price_file.parse(io.reader_or_stdin(file).read_all())
+  store.change((edit job) => for update in updates { job.update(update) })
+  "Saved {updates.size.with_noun("change", "changes")}.\n"
 }
 
 fn open(store: Store, name: Name) -> Text {
@@ -63,6 +72,7 @@ pub fn run(store: Store, command: Command) -> Text {
     :quote(material, supplier, price, terms) =>
       update_prices(store, :quote(material, supplier, Quote { price, lead: terms.lead }))
     :withdraw(material, supplier) => update_prices(store, :withdraw(material, supplier))
+    :import(file) => import_prices(store, file.path())
     :prices => reports.price_list(store.load().prices)
     :open(section) => open(store, section)
     :look(section, topic) => sessions.look(store, section, topic.question())

@@ -6,11 +6,13 @@ import system
 import ./commands
 import ./job { Refusal, Returned }
 import ./options { Options }
+import ./price_file
 import ./reports
 import ./sheet { EditError }
 import ./store { Store, Trouble }
 
 const exit_refused: u8 = 1
+const exit_bad_input: u8 = 2
 const exit_trouble: u8 = 3
 
 fn complain(exit_code: u8, message: Str) -> u8 {
@@ -33,6 +35,7 @@ fn main() -> u8 {
       Returned(back) => finish(exit_refused, reports.returned(back.section, back.review))
       Refusal(refusal) => complain(exit_refused, "{refusal}")
       EditError(mistake) => complain(exit_refused, "{mistake}")
+      price_file.Unreadable(file) => complain(exit_bad_input, "nothing was imported: {file.reason}")
       Trouble(trouble) => complain(exit_trouble, "{trouble}")
       io.Error(error) => complain(exit_trouble, "{error}")
     }

@@ -360,3 +360,23 @@ test "a discard and other work on its section act as if one came first" with sce
     check_concurrent(first, second, reads: ["summary", "show doors"], busy: ["locked", "busy"])
   })
 }
+
+test "an import makes all of its changes or none" with scenarios {
+  with_prices(() => {
+    before = bidday("prices")
+    good = "kind,name,value,supplier,lead\nrate,sand,30,,\nwithdraw,rebar,,acme,\n"
+    expect run_command("import -", input: "{good}rate,lime,x,,\n").exit_code == 2
+    expect run_command("import -", input: "{good}withdraw,rebar,,cole,\n")
+      == complaint(1, "cole has no quote for rebar")
+    expect bidday("prices") == before
+
+    write_file("new.csv", good)
+    expect bidday("import new.csv") == "Saved 2 changes.\n"
+    expect bidday("prices") == """
+      quantity  slab          120
+      rate      ready-mix  142.50
+      rate      sand        30.00
+
+      """
+  })
+}
