@@ -1,4 +1,4 @@
-// Each command returns its text and prints nothing, so a slow reader can't keep the folder locked.
+// Commands return their text for main to print, so a slow reader can't keep the folder locked.
 import io
 import ./money { Cents, amount_text }
 import ./names { Name }
@@ -8,6 +8,7 @@ import ./prices { Quote, Update }
 import ./reports
 import ./sessions
 import ./store { Store }
+import ./watch
 
 fn init(store: Store) -> Text {
   store.create()
@@ -53,10 +54,7 @@ fn drop(store: Store, name: Name) -> Text {
 
 fn summary(store: Store) -> Text {
   job = store.load()
-
-  // Sessions no longer count once the bid is sealed.
-  revised = if job.sealed_total is none { store.revised_sections(job) } else { Set<Name>() }
-  reports.summary(job, revised)
+  reports.summary(job, store.revised_sections(job))
 }
 
 fn seal(store: Store, total: Cents) -> Text {
@@ -85,6 +83,7 @@ pub fn run(store: Store, command: Command) -> Text {
     :discard(section) => discard(store, section)
     :drop(section) => drop(store, section)
     :summary => summary(store)
+    :watch => watch.until_sealed(store)
     :seal(total) => seal(store, total.cents)
   }
 }

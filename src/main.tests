@@ -1,6 +1,8 @@
 // These tests run the real main on a simulated machine.
+import tasks
 import server/scenarios {
-  CommandResult, check_all_or_nothing, check_concurrent, read_file, run_command, write_file,
+  CommandResult, becomes_true, start_command, check_all_or_nothing, check_concurrent, read_file,
+  run_command, write_file,
 }
 
 // Runs a command that has to succeed, and returns what it prints.
@@ -378,5 +380,23 @@ test "an import makes all of its changes or none" with scenarios {
       rate      sand        30.00
 
       """
+  })
+}
+
+test "a watcher sees each new summary at once, and stops at the seal" with scenarios {
+  with_bid(() => {
+    watcher = start_command("watch")
+    var expected = ""
+    for command in [
+      "prices", "rate ready-mix 150", "refresh concrete", "submit concrete", "seal 33420",
+    ] {
+      _ = bidday(command)
+      summary = "\n{bidday("summary")}"
+      if not expected.ends_with(summary) { expected += summary }
+      expect becomes_true(1s, () => watcher.stdout() == expected)
+      _ = tasks.sleep(12s)  // A quiet spell prints nothing, and doesn't end the watch.
+    }
+
+    expect watcher.wait_for_exit(1s) == 0 and watcher.stdout() == expected
   })
 }

@@ -33,6 +33,7 @@ pub type Command =
   | discard(section: Name)  // throw away a session's work since the section was last accepted
   | drop(section: Name)  // take a section out of the bid
   | summary  // print the bid, and mark the sections that have gone stale
+  | watch  // print the summary whenever it changes, until the bid is sealed
   | seal(total: Total)  // freeze the bid, if every section is current and they add up to TOTAL
 
 pub data Terms {

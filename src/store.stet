@@ -107,9 +107,12 @@ pub fn Store.load_session(self, section: Section) -> Sheet {
   decode_session(section, contents)
 }
 
-// Returns the accepted sections whose sessions have moved on since.
+// Returns the accepted sections whose sessions have moved on since. Sessions no longer count
+// once the bid is sealed.
 pub fn Store.revised_sections(self, job: Job) -> Set<Name> {
   var revised = Set<Name>()
+  if job.sealed_total is not none { return revised }
+
   for name, section in job.sections {
     accepted = section.accepted else continue
     if @load_session(section) != accepted { revised.add(name) }
