@@ -63,6 +63,19 @@ fn seal(store: Store, total: Cents) -> Text {
 }
 
 pub fn run(store: Store, command: Command) -> Text {
+  // Pricing and reading never take the folder's lock.
+  claim if command is :look(_, _)
+      | :line(_, _, _)
+      | :remove(_, _)
+      | :forget(_, _)
+      | :refresh(_)
+      | :show(_, _)
+      | :prices
+      | :summary
+      | :watch {
+    Store.lock never called
+  }
+
   match command {
     :init => init(store)
     :rate(material, price) => update_prices(store, :rate(material, price))

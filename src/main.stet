@@ -11,6 +11,15 @@ import ./reports
 import ./sheet { EditError }
 import ./store { Store, Trouble }
 
+// Nothing is written except by these.
+claim never uses files except [
+  files.read,
+  Store.create,
+  Store.change,
+  Store.change_session,
+  Store.discard_session,
+]
+
 const exit_refused: u8 = 1
 const exit_bad_input: u8 = 2
 const exit_trouble: u8 = 3

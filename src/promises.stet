@@ -1,0 +1,48 @@
+// The spec's promises, as an estimator would put them. Nothing calls these: they're here to be
+// proved. `Job.submit` is proved to go by the same test, `Sheet.is_current`.
+import ./money { Figure }
+import ./names { Name }
+import ./prices { Prices, Quote, Search, Update }
+import ./sheet { Sheet }
+
+pub fn what_was_not_consulted_never_matters(
+  sheet: Sheet,
+  edit prices: Prices,
+  update: Update,
+) -> Bool {
+  proved require every question, _ in sheet.readings { not update.concerns(question) }
+  claim result
+
+  was_current = sheet.is_current(prices)
+  prices.apply(update)
+  sheet.is_current(prices) == was_current
+}
+
+pub fn a_moved_rate_is_a_conflict(
+  sheet: Sheet,
+  edit prices: Prices,
+  material: Name,
+  price: Figure,
+) -> Bool {
+  proved require sheet.readings.get(:rate(material)) is some(seen) and seen.value() != price
+  claim result
+
+  prices.apply(:rate(material, price))
+  not sheet.is_current(prices)
+}
+
+pub fn a_cheaper_quote_is_a_conflict(
+  sheet: Sheet,
+  edit prices: Prices,
+  search: Search,
+  supplier: Name,
+  quote: Quote,
+) -> Bool {
+  proved require sheet.readings.get(:cheapest(search)) is some(seen)
+    and (seen.value() is none or seen.value() is some(lowest) and quote.price < lowest)
+  proved require if search.within is some(limit) { quote.lead is some(days) and days <= limit }
+  claim result
+
+  prices.apply(:quote(search.material, supplier, quote))
+  not sheet.is_current(prices)
+}
