@@ -1,0 +1,80 @@
+#!/usr/bin/env python3
+"""Runs each command on a job far larger than a real one, and checks its totals with fractions."""
+
+import json
+import os
+import subprocess
+import time
+from fractions import Fraction
+
+MATERIALS = 20_000
+SUPPLIERS = 5
+SECTIONS = 10
+LINES = MATERIALS // SECTIONS
+
+slowest = {}
+
+
+def bidday(*arguments, stdin=None, exit_code=0):
+    start = time.monotonic()
+    run = subprocess.run([os.environ["PROGRAM"], *arguments], input=stdin, text=True, capture_output=True)
+    slowest[arguments[0]] = max(slowest.get(arguments[0], 0), time.monotonic() - start)
+    assert run.returncode == exit_code, (arguments, run.returncode, run.stderr)
+    return run.stdout
+
+
+def import_rows(rows):
+    bidday("import", "-", stdin="kind,name,value,supplier,lead\n" + "\n".join(rows))
+
+
+def cents(material, price):
+    exact = Fraction("1.05") * Fraction(f"{material}.333") * Fraction(price) * 100
+    return int(exact + Fraction(1, 2))
+
+
+def money(amount):
+    return f"{amount // 100:,}.{amount % 100:02}"
+
+
+def materials_of(section):
+    return range(section * LINES, (section + 1) * LINES)
+
+
+def write_session(section):
+    """Writes the lines straight to the session's file. A refresh then takes their readings."""
+    lines, readings = {}, []
+    for m in materials_of(section):
+        search = {"cheapest": {"material": f"m{m}"}}
+        lines[f"line {m}"] = {"times": 1.05, "quantity": f"q{m}", "price": search}
+        readings += [[{"quantity": f"q{m}"}, "nothing"], [search, "nothing"]]
+    with open(f"session-{section + 1}.json", "w") as file:
+        json.dump({"sheet": {"lines": lines, "readings": readings}}, file)
+
+
+bidday("init")
+import_rows(
+    [f"quantity,q{m},{m}.333,," for m in range(MATERIALS)]
+    + [f"quote,m{m},{7 + s}.1255,s{s},{s}" for m in range(MATERIALS) for s in range(SUPPLIERS)]
+)
+for section in range(SECTIONS):
+    bidday("open", f"s{section}")
+    write_session(section)
+    bidday("refresh", f"s{section}")
+    total = sum(cents(m, "7.1255") for m in materials_of(section))
+    assert bidday("submit", f"s{section}") == f"Accepted s{section} at {money(total)}.\n"
+
+import_rows(f"quote,m{m},6.9999,late," for m in range(MATERIALS))
+assert bidday("summary").count("from late") == MATERIALS
+assert bidday("submit", "s0", exit_code=1).count("from late") == LINES
+assert bidday("show", "s0").count("stale") == LINES
+assert bidday("prices").count("\n") == MATERIALS * (SUPPLIERS + 2)
+bidday("line", "s0", "largest", "--times", "99999999.9999", "--price", "999999999.9999")
+for section in range(SECTIONS):
+    bidday("refresh", f"s{section}")
+    bidday("submit", f"s{section}")
+
+largest = int(Fraction("99999999.9999") * Fraction("999999999.9999") * 100 + Fraction(1, 2))
+total = largest + sum(cents(m, "6.9999") for m in range(MATERIALS))
+bidday("seal", money(total + 1), exit_code=1)
+assert bidday("seal", money(total)) == f"Sealed at {money(total)}.\n"
+print(", ".join(f"{command} {seconds:.2f}s" for command, seconds in slowest.items()))
