@@ -12,3 +12,9 @@ test "a name reads back as itself" (text: Text) {
   name = Name.read(text) else return
   expect Name.read("{name}") == name
 }
+
+test "spacing and invisible characters don't count" {
+  expect Name.read(each("ready  mix", "ready\u{a0}mix", "ready \u{200b} mix\u{feff}"))
+    == Name { key: "ready mix" }
+  expect Name.read("\u{200b}") is none
+}
