@@ -22,3 +22,28 @@
 5. Once the bid is sealed, nothing in it changes.
 6. Nobody waits for me while I price, and what I was told was saved is never lost or half saved,
    whoever else is working and whatever crashes.
+
+## Other rules
+
+- A section has one session, which lasts through its submissions. Whoever edits the section shares
+  it. There are no roles: anyone who can write to the folder can run any command.
+- A session's first reading of something stands until `refresh`, even for lines that are added later.
+- Readings are compared by value, so a rate that moves and comes back isn't a change.
+- A reading that found nothing is recorded too, and goes stale when something appears.
+- A reading stays on record after its line is removed, until `forget`. `prices` records nothing.
+- A section with no lines, or with a line whose reading found nothing, isn't accepted.
+- A returned submission changes nothing, so the section's earlier accepted version stays in the bid.
+- A supplier has one quote for each material, and a new one replaces it, lead time and all. A search
+  with `--within` passes over quotes that state no lead time.
+- In a tie, a new search takes the first in the list of quotes, and a refresh keeps its supplier.
+- If a line's quantity and price have both changed, the quantity is costed at the old price, and the
+  price on the new quantity.
+- Prices and quantities have up to four decimal places and are below a billion, and `--times` is
+  below a hundred million. Each line is rounded once, and half a cent goes up.
+- Names ignore case, extra spaces and invisible characters, and are shown in lower case.
+- A seal is final, and freezes the prices too. A session edit at the instant of the seal may still be
+  saved, but can never be submitted.
+- A command that can't get the lock gives up after `--wait`, and changes nothing.
+- New files are as open as the folder is, whatever the user's umask. Links that lead out of the
+  folder aren't followed.
+- A dropped section's session file stays in the folder, and is never read again.
