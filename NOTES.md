@@ -41,8 +41,10 @@
 - Prices and quantities have up to four decimal places and are below a billion, and `--times` is
   below a hundred million. Each line is rounded once, and half a cent goes up.
 - Names ignore case, extra spaces and invisible characters, and are shown in lower case.
-- A seal is final, and freezes the prices too. A session edit at the instant of the seal may still be
-  saved, but can never be submitted.
+- A seal is final, and freezes the prices too. It doesn't wait for an edit that's under way: that
+  section counts as being revised, even if the edit turns out to change nothing. An edit that starts
+  during a seal waits for it, and is refused if the bid was sealed.
+- Edits of one session take turns. One that hangs holds up nobody else's, and no buyer.
 - A command that can't get the lock gives up after `--wait`, and changes nothing.
 - New files are as open as the folder is, whatever the user's umask. Links that lead out of the
   folder aren't followed.

@@ -58,7 +58,7 @@ fn summary(store: Store) -> Text {
 }
 
 fn seal(store: Store, total: Cents) -> Text {
-  store.change((edit job) => job.seal(total, store.revised_sections(job)))
+  store.seal(total)
   "Sealed at {amount_text(total)}.\n"
 }
 

@@ -18,6 +18,7 @@ claim never uses files except [
   Store.change,
   Store.change_session,
   Store.discard_session,
+  Store.seal,
 ]
 
 const exit_refused: u8 = 1

@@ -1,9 +1,11 @@
 // These tests run the real main on a simulated machine.
+import sim
 import tasks
 import server/scenarios {
   CommandResult, becomes_true, start_command, check_all_or_nothing, check_concurrent, read_file,
-  run_command, write_file,
+  main_host, run_command, write_file,
 }
+import ./samples { name }
 
 // Runs a command that has to succeed, and returns what it prints.
 fn bidday(arguments: Str) -> Text {
@@ -325,6 +327,69 @@ test "a seal and a change at once act as if one came first" with scenarios {
     other = each("quote rebar birch 1 --lead 1", "open roof", "submit doors")
     (first, second) = each(("seal 32475", other), (other, "seal 32475"))
     check_concurrent(first, second, reads: ["summary", "prices"], busy: ["locked"])
+  })
+}
+
+test "a seal and an edit at once never both succeed" with scenarios {
+  with_bid(() => {
+    other = each("line doors closers --price 200", "look doors rate sand", "remove concrete pump")
+    (first, second) = each(("seal 32475", other), (other, "seal 32475"))
+    check_concurrent(first, second, reads: ["summary", "show doors"], busy: ["busy"])
+  })
+}
+
+// The line is free, so the stated total is right whether or not it's submitted in time.
+test "a sealed bid has every line that an estimator was told was saved" with scenarios {
+  with_bid(() => {
+    commands = ["line doors keys --price 0", "submit doors", "seal 32475"]
+    outcomes = simulate(only: [], () => {
+      sim.set_max_delay(1s)
+      tasks.map_index(commands.size, at => run_command(commands[at]))
+    })
+
+    expect outcomes.all(outcome => outcome.exit_code <= 1)
+    is_saved = outcomes[0].exit_code == 0
+    is_sealed = outcomes[2].exit_code == 0
+    expect is_saved or is_sealed
+    expect bidday("show doors").contains("keys") == is_saved
+    if is_sealed {
+      expect bidday("show doors --accepted") == bidday("show doors")
+    }
+  })
+}
+
+// Runs `others` while an estimator's command has hung in the middle of an edit.
+fn during_edit(section: Str, others: fn()) {
+  main_host().run_function(() => {
+    Store { folder: ".", wait: 0s }.change_session(name(section), (edit _, _) => others()) catch e {
+      panic("the edit failed: {e}")
+    }
+  })
+}
+
+test "an edit that hangs holds up only its own session" with scenarios {
+  with_bid(() => {
+    during_edit("doors", () => {
+      discard = start_command("discard doors")
+      _ = tasks.sleep(1s)
+      for command in [
+        "rate sand 30",
+        "line concrete cubes --price 5",
+        "submit concrete",
+        "submit doors",
+        "summary",
+      ] {
+        _ = bidday("--wait 0s {command}")
+      }
+
+      expect run_command("--wait 1h seal 32480") == complaint(1, "doors is being revised")
+      expect run_command("line doors closers --price 200")
+        == complaint(3, "doors is still busy with another command, so nothing was changed")
+      expect discard.wait_for_exit(1s) == 3
+
+      _ = bidday("drop doors")
+      expect bidday("seal 30080") == "Sealed at 30,080.00.\n"
+    })
   })
 }
 

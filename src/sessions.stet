@@ -1,53 +1,42 @@
 // The commands that an estimator prices with. None of them takes the folder's lock.
 import ./job { Refusal }
 import ./names { Name }
-import ./prices { Prices, Question }
+import ./prices { Question }
 import ./reports
 import ./review { review }
-import ./sheet { Line, Sheet }
+import ./sheet { Line }
 import ./store { Store }
 
-// Edits a section's session against one snapshot of the prices.
-fn edit_sheet<E>(
-  store: Store,
-  name: Name,
-  change: readonly fn(edit Sheet, Prices) -> Text fails E,
-) -> Text {
-  job = store.load()
-  job.check_unsealed()
-  store.change_session(job.section(name), (edit sheet) => change(edit sheet, job.prices))
-}
-
 pub fn look(store: Store, name: Name, question: Question) -> Text {
-  edit_sheet(store, name, (edit sheet, prices) => {
+  store.change_session(name, (edit sheet, prices) => {
     sheet.consult(prices, question)
     reports.reading(sheet, prices, question)
   })
 }
 
 pub fn set_line(store: Store, name: Name, label: Name, line: Line) -> Text {
-  edit_sheet(store, name, (edit sheet, prices) => {
+  store.change_session(name, (edit sheet, prices) => {
     sheet.set_line(prices, label, line)
     reports.line(sheet, prices, label)
   })
 }
 
 pub fn remove_line(store: Store, name: Name, label: Name) -> Text {
-  edit_sheet(store, name, (edit sheet, _) => {
+  store.change_session(name, (edit sheet, _) => {
     sheet.remove_line(label)
     "Removed {label}. What it consulted is still on record.\n"
   })
 }
 
 pub fn forget(store: Store, name: Name, question: Question) -> Text {
-  edit_sheet(store, name, (edit sheet, _) => {
+  store.change_session(name, (edit sheet, _) => {
     sheet.forget(question)
     "That reading is no longer on record.\n"
   })
 }
 
 pub fn refresh(store: Store, name: Name) -> Text {
-  edit_sheet(store, name, (edit sheet, prices) => {
+  store.change_session(name, (edit sheet, prices) => {
     found = review(sheet, prices)
     if found.changes.is_empty() { return "Nothing that {name} consulted has changed.\n" }
 

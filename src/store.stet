@@ -1,18 +1,29 @@
 // The shared folder. job.json is only ever replaced whole, so readers need no lock, and writers
 // take turns by an flock on job.lock. Each section's session is a file of its own, outside that
-// lock.
+// lock, and whoever saves it holds one byte of sessions.lock.
+import backoff
 import file_details
+import fnv
 import io
 import json { Json }
+import system { Disk }
+import tasks
 import unix
 import ./job { Job, Section }
+import ./money { Cents }
 import ./names { Name }
+import ./prices { Prices }
 import ./sheet { Sheet }
 
 // `wait` is how long to wait for a turn.
 pub data Store { folder: Path, wait: Duration }
 
-pub type Trouble = no_job | job_exists | busy | damaged(file: Text, reason: Text)
+pub type Trouble =
+  | no_job
+  | job_exists
+  | busy
+  | session_busy(Name)
+  | damaged(file: Text, reason: Text)
 
 pub Trouble is Shown {
   fn text(self) -> Text {
@@ -20,6 +31,7 @@ pub Trouble is Shown {
       :no_job => "there's no job in this folder: name one with --job, or start one with init"
       :job_exists => "this folder already has a job"
       :busy => "another command still has the folder locked, so nothing was changed"
+      :session_busy(name) => "{name} is still busy with another command, so nothing was changed"
       :damaged(file, reason) => "{file} is damaged: {reason}"
     }
   }
@@ -30,6 +42,7 @@ data Session { sheet: Sheet }
 Session is Json { is_saved = true }
 
 const job_file = "job.json"
+const session_locks_file = "sessions.lock"
 
 fn session_file(section: Section) -> Text { "session-{section.session}.json" }
 
@@ -74,15 +87,44 @@ pub fn Store.load(self) -> Job {
   job
 }
 
-// The lock lasts until the result is dropped, or the process dies. It's on a file because on NFS a
-// lock on a folder may not keep out other machines.
-fn Store.lock(self) -> io.File {
+// A lock lasts until its file is dropped, or the process dies. It's on a file because on NFS a lock
+// on a folder may not keep out other machines.
+fn Store.open_lock(self, name: Str) -> io.File {
   if not io.exists(@path(job_file)) { fail Trouble.no_job }
 
   @share_new_files()
-  file = io.open_to_write(@path("job.lock"), durable: false)
+  io.open_to_write(@path(name), durable: false)
+}
+
+fn Store.lock(self) -> io.File {
+  file = @open_lock("job.lock")
   file.lock(@wait) catch io.Error { reason: :busy, .. } { fail Trouble.busy }
   file
+}
+
+// Returns false if another command has the session. Its byte comes from the section's name, so that
+// it can be locked before the job is read, and so that one open file can lock them all.
+fn try_lock_session(locks: io.File, name: Name) -> Bool {
+  byte = Int(fnv.hash_64("{name}") >> 2)
+  match Disk.lock(locks.handle, byte, 1, :exclusive) {
+    :done => true
+    :failed(:busy) => false
+    :failed(reason) => fail locks.error(reason)
+  }
+}
+
+fn Store.lock_session(self, name: Name) -> io.File {
+  locks = @open_lock(session_locks_file)
+  deadline = Clock.monotonic() + @wait
+  var delays = backoff.Backoff.new(first_delay: 1ms, max_delay: 100ms)
+  while not try_lock_session(locks, name) {
+    left = deadline - Clock.monotonic()
+    if left <= 0s or tasks.sleep(min(delays.next_delay(), left)) is not :woke {
+      fail Trouble.session_busy(name)
+    }
+  }
+
+  locks
 }
 
 // Every change to the job goes through here. If `change` fails, nothing is saved.
@@ -94,17 +136,16 @@ pub fn Store.change<T: Owned, E>(self, change: fn(edit Job) -> T fails E) -> T {
   outcome
 }
 
-fn decode_session(section: Section, contents: [u8]?) -> Sheet {
-  saved = contents else return section.baseline()
-  decode<Session>(session_file(section), saved).sheet
-}
-
 pub fn Store.load_session(self, section: Section) -> Sheet {
   contents = io.read(@path(session_file(section))) catch io.Error { reason: :missing, .. } {
-    return decode_session(section, none)
+    return section.baseline()
   }
 
-  decode_session(section, contents)
+  decode<Session>(session_file(section), contents).sheet
+}
+
+fn Store.save_session(self, section: Section, sheet: Sheet) {
+  io.save(@path(session_file(section)), json.encode(Session { sheet }))
 }
 
 // Returns the accepted sections whose sessions have moved on since. Sessions no longer count
@@ -121,31 +162,43 @@ pub fn Store.revised_sections(self, job: Job) -> Set<Name> {
   revised
 }
 
-// This waits only for another edit of the same session, and may call `change` more than once.
+// Edits a section's session against one snapshot of the prices. The job is read under the session's
+// lock, so it can't be sealed between then and the save.
 pub fn Store.change_session<T: Owned, E>(
   self,
-  section: Section,
-  change: readonly fn(edit Sheet) -> T fails E,
+  name: Name,
+  change: fn(edit Sheet, Prices) -> T fails E,
 ) -> T {
-  @share_new_files()
-  var outcome: T? = none
-  io.update(@path(session_file(section)), wait: @wait, contents => {
-    var sheet = decode_session(section, contents)
-    outcome = change(edit sheet)
-    json.encode(Session { sheet }).bytes
-  })
-
-  outcome else panic("an update that succeeds has called its function")
+  _session_lock = @lock_session(name)
+  job = @load()
+  job.check_unsealed()
+  section = job.section(name)
+  var sheet = @load_session(section)
+  outcome = change(edit sheet, job.prices)
+  @save_session(section, sheet)
+  outcome
 }
 
-// This holds the folder's lock, so that a submission can't move the baseline meanwhile. It doesn't
-// decode the session, so it also clears one that's damaged.
+// This holds the folder's lock, so that a submission can't move the baseline meanwhile. It takes
+// that one second, so that no buyer waits behind an estimator. It doesn't decode the session, so it
+// also clears one that's damaged.
 pub fn Store.discard_session(self, name: Name) {
+  _session_lock = @lock_session(name)
   _lock = @lock()
   job = @load()
   job.check_unsealed()
   section = job.section(name)
-  io.update(@path(session_file(section)), wait: @wait, _ => {
-    json.encode(Session { sheet: section.baseline() }).bytes
+  @save_session(section, section.baseline())
+}
+
+// Every session stays locked from before it's read until the seal is saved. One that's being edited
+// at this moment counts as revised, so the seal never waits for an estimator.
+pub fn Store.seal(self, total: Cents) {
+  locks = @open_lock(session_locks_file)
+  @change((edit job) => {
+    in_use = job.sections.keys().filter(name => not try_lock_session(locks, name))
+    var revised = @revised_sections(job)
+    revised.extend(in_use)
+    job.seal(total, revised)
   })
 }
