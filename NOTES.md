@@ -46,6 +46,10 @@
   during a seal waits for it, and is refused if the bid was sealed.
 - Edits of one session take turns. One that hangs holds up nobody else's, and no buyer.
 - A command that can't get the lock gives up after `--wait`, and changes nothing.
-- New files are as open as the folder is, whatever the user's umask. Links that lead out of the
-  folder aren't followed.
+- New files have the folder's group and are as open as the folder is, whatever the user's umask. A
+  user who isn't in that group can't give files to it, so theirs keep their own group. A file that's
+  already there keeps its group and mode.
+- `init` refuses a sticky folder that others can write to, such as one of mode 3770, since nobody
+  could save a colleague's file there. If a job is already in one, a save that's denied says why.
+- Links that lead out of the folder aren't followed.
 - A dropped section's session file stays in the folder, and is never read again.

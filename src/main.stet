@@ -4,6 +4,7 @@ import io
 import settings
 import system
 import ./commands
+import ./folder { Sticky }
 import ./job { Refusal, Returned }
 import ./options { Options }
 import ./price_file
@@ -47,6 +48,7 @@ fn main() -> u8 {
       EditError(mistake) => complain(exit_refused, "{mistake}")
       price_file.Unreadable(file) => complain(exit_bad_input, "nothing was imported: {file.reason}")
       Trouble(trouble) => complain(exit_trouble, "{trouble}")
+      Sticky(sticky) => complain(exit_trouble, "{sticky}")
       io.Error(error) => complain(exit_trouble, "{error}")
     }
   }

@@ -2,13 +2,12 @@
 // take turns by an flock on job.lock. Each section's session is a file of its own, outside that
 // lock, and whoever saves it holds one byte of sessions.lock.
 import backoff
-import file_details
 import fnv
 import io
 import json { Json }
 import system { Disk }
 import tasks
-import unix
+import ./folder
 import ./job { Job, Section }
 import ./money { Cents }
 import ./names { Name }
@@ -51,25 +50,39 @@ fn Store.path(self, name: Str) -> Path {
   @folder.inside(name) else panic("our files have plain names")
 }
 
-// Makes new files as open as the folder is. Under the usual umask, the first user to create a file
-// would be the only one who could change it.
-fn Store.share_new_files(self) {
-  folder = file_details.metadata(@folder, follow: true) else fail Trouble.no_job
-  _ = unix.ProcessControl.umask(~folder.mode & 0o777)
-}
-
 fn decode<T: Json + Owned>(name: Str, contents: [u8]) -> T {
   json.decode_saved<T>(contents) catch e { fail Trouble.damaged(name, "{e}") }
 }
 
+// Returns false if `attempt` hasn't succeeded by the end of the wait.
+fn Store.keep_trying<E>(self, attempt: fn() -> Bool fails E) -> Bool {
+  deadline = Clock.monotonic() + @wait
+  var delays = backoff.Backoff.new(first_delay: 1ms, max_delay: 100ms)
+  while not attempt() {
+    left = deadline - Clock.monotonic()
+    if left <= 0s or tasks.sleep(min(delays.next_delay(), left)) is not :woke { return false }
+  }
+
+  true
+}
+
+// Fails with :exists if the name is taken. If another command is making that file, this waits.
+fn Store.save_new(self, name: Str, contents: [u8]) {
+  is_saved = @keep_trying(() => {
+    folder.save(@folder, name, contents, :nothing) catch io.Error { reason: :busy, .. } {
+      return false
+    }
+
+    true
+  })
+
+  if not is_saved { fail Trouble.busy }
+}
+
 pub fn Store.create(self) {
   io.make_folders(@folder)
-  @share_new_files()
-  io.save_new(
-    @path(job_file),
-    json.encode(Job.new()),
-    @wait,
-  ) catch io.Error { reason: :exists, .. } {
+  folder.check_shareable(@folder)
+  @save_new(job_file, json.encode(Job.new())) catch io.Error { reason: :exists, .. } {
     fail Trouble.job_exists
   }
 }
@@ -92,8 +105,11 @@ pub fn Store.load(self) -> Job {
 fn Store.open_lock(self, name: Str) -> io.File {
   if not io.exists(@path(job_file)) { fail Trouble.no_job }
 
-  @share_new_files()
-  io.open_to_write(@path(name), durable: false)
+  if not io.exists(@path(name)) {
+    @save_new(name, "") catch io.Error { reason: :exists, .. } {}
+  }
+
+  io.open_to_write(@path(name), create: false)
 }
 
 fn Store.lock(self) -> io.File {
@@ -115,15 +131,7 @@ fn try_lock_session(locks: io.File, name: Name) -> Bool {
 
 fn Store.lock_session(self, name: Name) -> io.File {
   locks = @open_lock(session_locks_file)
-  deadline = Clock.monotonic() + @wait
-  var delays = backoff.Backoff.new(first_delay: 1ms, max_delay: 100ms)
-  while not try_lock_session(locks, name) {
-    left = deadline - Clock.monotonic()
-    if left <= 0s or tasks.sleep(min(delays.next_delay(), left)) is not :woke {
-      fail Trouble.session_busy(name)
-    }
-  }
-
+  if not @keep_trying(() => try_lock_session(locks, name)) { fail Trouble.session_busy(name) }
   locks
 }
 
@@ -132,7 +140,7 @@ pub fn Store.change<T: Owned, E>(self, change: fn(edit Job) -> T fails E) -> T {
   _lock = @lock()
   var job = @load()
   outcome = change(edit job)
-  io.save(@path(job_file), json.encode(job))
+  folder.save(@folder, job_file, json.encode(job), :writable)
   outcome
 }
 
@@ -145,7 +153,7 @@ pub fn Store.load_session(self, section: Section) -> Sheet {
 }
 
 fn Store.save_session(self, section: Section, sheet: Sheet) {
-  io.save(@path(session_file(section)), json.encode(Session { sheet }))
+  folder.save(@folder, session_file(section), json.encode(Session { sheet }), :writable)
 }
 
 // Returns the accepted sections whose sessions have moved on since. Sessions no longer count

@@ -18,13 +18,25 @@ expect_text() {
   grep -qF -- "$2" "$1" || { echo "expected '$2' in $1, but got: $(cat "$1")"; exit 1; }
 }
 
-# New files are as open as the shared folder, whatever the user's umask.
+# Prints a group other than this user's own, if there's one that it may give a folder to.
+other_group() {
+  if [ "$(id -u)" = 0 ]; then echo 4242; else id -G | awk '{ print $NF }'; fi
+}
+
+# New files have the shared folder's group and are as open as it is, whatever the user's umask.
 mkdir -m 770 job
+chgrp "$(other_group)" job || echo 'this user has no other group to try'
 export BIDDAY_JOB=job
 umask 077
 expect_exit 0 "$PROGRAM" init
 expect_exit 0 "$PROGRAM" rate ready-mix 142.50
-[ "$(stat -c %a job/* | sort -u)" = 660 ]
+expect_exit 0 "$PROGRAM" open concrete
+expect_exit 0 "$PROGRAM" line concrete pour --rate ready-mix
+[ "$(stat -c '%a %g' job/* | sort -u)" = "660 $(stat -c %g job)" ]
+
+mkdir -m 3770 sticky
+expect_exit 3 "$PROGRAM" --job sticky init
+expect_text err 'chmod -t'
 
 # While another process has the lock, a buyer gives up in time, and a reader doesn't wait.
 expect_exit 3 flock job/job.lock "$PROGRAM" --wait 100ms rate ready-mix 150
