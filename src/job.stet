@@ -73,7 +73,12 @@ pub fn Job.check_unsealed(self) {
 }
 
 pub fn Job.update(edit self, update: Update) {
-  claim identical(@sections, old @sections)
+  claim fails
+    == ((old @sealed_total) is not none
+      or update is :withdraw(material, supplier)
+        and (old @prices).quote(material, supplier) is none)
+  claim if succeeds { @prices.follows(old @prices, update) } else { identical(self, old self) }
+  claim identical(self, Job { ..old self, prices: @prices })
 
   @check_unsealed()
 

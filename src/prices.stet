@@ -135,13 +135,37 @@ pub spec fn Update.concerns(self, question: Question) -> Bool {
   }
 }
 
-pub fn Prices.apply(edit self, update: Update) {
-  claim match update {
-    :rate(material, price) => @rates.get(material) == price
-    :quantity(item, amount) => @quantities.get(item) == amount
-    :quote(material, supplier, quote) => @quote(material, supplier) == quote
-    :withdraw(material, supplier) => @quote(material, supplier) is none
+// These prices are the earlier ones with that one update made, and nothing else changed.
+pub spec fn Prices.follows(self, earlier: Prices, update: Update) -> Bool {
+  rates_follow = every material: Name {
+    @rates.get(material) == match update {
+      :rate(named, price) if named == material => some(price)
+      else => earlier.rates.get(material)
+    }
   }
+
+  quantities_follow = every item: Name {
+    @quantities.get(item) == match update {
+      :quantity(named, amount) if named == item => some(amount)
+      else => earlier.quantities.get(item)
+    }
+  }
+
+  quotes_follow = every material: Name {
+    every supplier: Name {
+      @quote(material, supplier) == match update {
+        :quote(named, from, quote) if named == material and from == supplier => some(quote)
+        :withdraw(named, from) if named == material and from == supplier => none
+        else => earlier.quote(material, supplier)
+      }
+    }
+  }
+
+  rates_follow and quantities_follow and quotes_follow
+}
+
+pub fn Prices.apply(edit self, update: Update) {
+  claim @follows(old self, update)
 
   // The answers to other questions are as true as they were.
   claim every question: Question {

@@ -31,6 +31,19 @@ pub fn a_moved_rate_is_a_conflict(
   not sheet.is_current(prices)
 }
 
+pub fn a_moved_quantity_is_a_conflict(
+  sheet: Sheet,
+  edit prices: Prices,
+  item: Name,
+  amount: Figure,
+) -> Bool {
+  proved require sheet.readings.get(:quantity(item)) is some(seen) and seen.value() != amount
+  claim result
+
+  prices.apply(:quantity(item, amount))
+  not sheet.is_current(prices)
+}
+
 pub fn a_cheaper_quote_is_a_conflict(
   sheet: Sheet,
   edit prices: Prices,
@@ -45,4 +58,37 @@ pub fn a_cheaper_quote_is_a_conflict(
 
   prices.apply(:quote(search.material, supplier, quote))
   not sheet.is_current(prices)
+}
+
+pub fn losing_the_chosen_quote_is_a_conflict(
+  sheet: Sheet,
+  edit prices: Prices,
+  search: Search,
+  supplier: Name,
+) -> Bool {
+  proved require sheet.readings.get(:cheapest(search)) is some(:offer(chosen, _))
+    and chosen == supplier
+  claim result
+
+  prices.apply(:withdraw(search.material, supplier))
+  not sheet.is_current(prices)
+}
+
+// A rival's quote doesn't alter a search unless it's both cheaper and in time.
+pub fn a_quote_that_loses_is_no_conflict(
+  edit prices: Prices,
+  search: Search,
+  supplier: Name,
+  quote: Quote,
+) -> Bool {
+  proved require prices.answer(:cheapest(search)) is :offer(chosen, lowest)
+    and chosen != supplier
+    and (quote.price >= lowest
+      or search.within is some(limit) and not (quote.lead is some(days) and days <= limit))
+  claim result
+
+  var sheet = Sheet.new()
+  sheet.consult(prices, :cheapest(search))
+  prices.apply(:quote(search.material, supplier, quote))
+  sheet.is_current(prices)
 }
