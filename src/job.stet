@@ -28,6 +28,10 @@ pub type Job {
     if (old self).sealed_total is not none { identical(self, old self) }
   }
 
+  // Every session's number has been used up, and stays so.
+  claim every _, section in @sections { section.session <= @last_session }
+  claim every method { @last_session >= (old self).last_session }
+
 pub Job is Json { is_saved = true }
 
 pub type Refusal =
@@ -64,11 +68,30 @@ pub Refusal is Shown {
 pub data Returned { section: Name, review: Review }
 
 // What a session starts from, and goes back to if it's discarded.
-pub fn Section.baseline(self) -> Sheet { @accepted else Sheet.new() }
+pub fn Section.baseline(self) -> Sheet {
+  claim if @accepted is some(sheet) {
+    identical(result, sheet)
+  } else {
+    result.lines.is_empty() and result.readings.is_empty()
+  }
+
+  @accepted else Sheet.new()
+}
 
 pub fn Job.new() -> Job { Job {} }
 
+// It differs from the earlier job in that one section at most.
+spec fn Job.keeps_all_but(self, name: Name, earlier: Job) -> Bool {
+  identical(@prices, earlier.prices)
+    and @sealed_total == earlier.sealed_total
+    and every other: Name {
+      other == name or identical(@sections.get(other), earlier.sections.get(other))
+    }
+}
+
 pub fn Job.check_unsealed(self) {
+  claim succeeds == (@sealed_total is none)
+
   if @sealed_total is not none { fail Refusal.sealed }
 }
 
@@ -91,10 +114,23 @@ pub fn Job.update(edit self, update: Update) {
 }
 
 pub fn Job.section(self, name: Name) -> read Section {
+  claim if @sections.has(name) { succeeds and identical(result, @sections[name]) } else { fails }
+
   @sections.get(name) else fail Refusal.no_section(name)
 }
 
 pub fn Job.open_section(edit self, name: Name) {
+  claim succeeds == ((old @sealed_total) is none and not (old @sections).has(name))
+  claim if fails { identical(self, old self) }
+  claim @keeps_all_but(name, old self)
+
+  // It starts with nothing accepted, and with a session that no section has ever had.
+  claim if succeeds {
+    @sections.get(name) is some(opened)
+      and opened.accepted is none
+      and opened.session > old @last_session
+  }
+
   @check_unsealed()
   if @sections.has(name) { fail Refusal.section_exists(name) }
 
@@ -103,6 +139,10 @@ pub fn Job.open_section(edit self, name: Name) {
 }
 
 pub fn Job.drop_section(edit self, name: Name) {
+  claim succeeds == ((old @sealed_total) is none and (old @sections).has(name))
+  claim if succeeds { not @sections.has(name) } else { identical(self, old self) }
+  claim @keeps_all_but(name, old self)
+
   @check_unsealed()
   if not @sections.has(name) { fail Refusal.no_section(name) }
 
@@ -116,11 +156,21 @@ pub fn Job.submit(edit self, name: Name, sheet: Sheet) {
       and (old @sections).has(name)
       and sheet.is_finished()
       and sheet.stands_on(old @prices))
-  claim if succeeds { identical(@sections[name].accepted, some(sheet)) }
+  claim if succeeds {
+    identical(@sections[name], Section { session: (old @sections)[name].session, accepted: sheet })
+  }
+
   claim if fails { identical(self, old self) }
-  claim identical(@prices, old @prices)
-  claim every other: Name {
-    other == name or identical(@sections.get(other), (old @sections).get(other))
+  claim @keeps_all_but(name, old self)
+
+  // A stale sheet comes back with its review against the job's prices, whatever else is wrong with
+  // it.
+  claim if (old @sealed_total) is none
+      and (old @sections).has(name)
+      and not sheet.stands_on(old @prices) {
+    fails Returned(back)
+      and back.section == name
+      and identical(back.review, review(sheet, old @prices))
   }
 
   @check_unsealed()
@@ -143,6 +193,7 @@ pub fn Job.status(self, name: Name, revised: Set<Name>) -> Status {
   claim (result is :unsubmitted) == (@sections[name].accepted is none)
   claim (result is :stale)
     == (@sections[name].accepted is some(sheet) and not sheet.stands_on(@prices))
+  claim if result is :revising | :current { (result is :revising) == revised.has(name) }
 
   sheet = @sections[name].accepted else return :unsubmitted
   if not sheet.is_current(@prices) { return :stale }
@@ -151,6 +202,8 @@ pub fn Job.status(self, name: Name, revised: Set<Name>) -> Status {
 
 // The sum of the sections as they were accepted.
 pub fn Job.total(self) -> Cents {
+  claim result == @sum_of_lines()
+
   @sections.values().sum(section => section.accepted?.total() else 0)
 }
 
@@ -201,6 +254,13 @@ pub fn Job.seal(edit self, stated: Cents, revised: Set<Name>) {
 
 // Only an edit of the saved file can make this false.
 pub fn Job.is_seal_intact(self) -> Bool {
+  claim result
+    == if @sealed_total is some(total) {
+      total == @sum_of_lines() and @is_all_current()
+    } else {
+      true
+    }
+
   total = @sealed_total else return true
   total == @total() and @sections.all((name, _) => @status(name, Set()) is :current)
 }
