@@ -34,12 +34,24 @@ pub fn Line.price_question(self) -> Question? {
 }
 
 pub fn Line.uses(self, question: Question) -> Bool {
+  claim result == match question {
+    :quantity(item) => @quantity == item
+    :rate(material) => @price == :rate(material)
+    :cheapest(search) => @price == :cheapest(search)
+  }
+
   @quantity_question() == question or @price_question() == question
 }
 
 fn Line.is_recorded_in(self, readings: Readings) -> Bool {
   if @quantity_question() is some(question) and not readings.has(question) { return false }
   readings.has(@price_question() else return true)
+}
+
+// The claim on Sheet, without the helper that it shares with the reader of saved sheets.
+pub proof fn what_a_line_uses_is_on_record(sheet: Sheet, label: Name, question: Question) {
+  require sheet.lines.get(label) is some(line) and line.uses(question)
+  claim sheet.readings.has(question)
 }
 
 pub fn Line.quantity_in(self, readings: Readings) -> Figure? {
@@ -52,13 +64,43 @@ pub fn Line.price_in(self, readings: Readings) -> Figure? {
   readings.get(try @price_question())?.value()
 }
 
+spec fn figure_seen(readings: Readings, question: Question) -> Figure? {
+  match readings.get(question) {
+    some(:figure(figure)) | some(:offer(_, figure)) => figure
+    else => none
+  }
+}
+
+// What a line comes to, with its quantity from one set of readings and its price from another.
+pub spec fn Line.comes_to(self, quantities: Readings, prices: Readings) -> Cents? {
+  quantity: Figure = if @quantity is some(item) {
+    try figure_seen(quantities, :quantity(item))
+  } else {
+    1
+  }
+
+  price = match @price {
+    :fixed(figure) => figure
+    :rate(material) => try figure_seen(prices, :rate(material))
+    :cheapest(search) => try figure_seen(prices, :cheapest(search))
+  }
+
+  extend(@times, quantity, price)
+}
+
 // Returns none if the line is unpriced, because one of its readings found nothing.
 pub fn Line.amount(self, readings: Readings) -> Cents? {
+  claim result == @comes_to(readings, readings)
+
   extend(@times, try @quantity_in(readings), try @price_in(readings))
 }
 
 // What the line adds to a total. A sheet with an unpriced line can't be accepted.
-pub fn Line.worth(self, readings: Readings) -> Cents { @amount(readings) else 0 }
+pub fn Line.worth(self, readings: Readings) -> Cents {
+  claim result == (@comes_to(readings, readings) else 0)
+
+  @amount(readings) else 0
+}
 
 pub fn Sheet.new() -> Sheet { Sheet {} }
 
@@ -75,6 +117,10 @@ pub fn Sheet.consult(edit self, prices: Prices, question: Question) -> ignorable
 
 pub fn Sheet.set_line(edit self, prices: Prices, label: Name, line: Line) {
   claim @lines.get(label) == line
+  claim every other: Name {
+    other == label or @lines.get(other) == (old @lines).get(other)
+  }
+
   claim every earlier, answer in old @readings { @readings.get(earlier) == answer }
   claim every recorded, answer in @readings {
     (old @readings).has(recorded) or line.uses(recorded) and prices.bears_out(recorded, answer)
@@ -99,12 +145,29 @@ pub EditError is Shown {
 
 // The line's readings stay on record, since they may be why it was removed.
 pub fn Sheet.remove_line(edit self, label: Name) {
+  claim succeeds == (old @lines).has(label)
+  claim not @lines.has(label)
+  claim every other: Name {
+    other == label or @lines.get(other) == (old @lines).get(other)
+  }
+
+  claim identical(@readings, old @readings)
+
   if not @lines.has(label) { fail EditError.no_line(label) }
   @lines.retain((other, _) => other != label)
 }
 
 // Strikes a reading from the record, when the estimator says that nothing rests on it.
 pub fn Sheet.forget(edit self, question: Question) {
+  claim succeeds
+    == ((old @readings).has(question) and every _, line in @lines { not line.uses(question) })
+  claim if succeeds { not @readings.has(question) } else { identical(self, old self) }
+  claim every other: Question {
+    other == question or @readings.get(other) == (old @readings).get(other)
+  }
+
+  claim identical(@lines, old @lines)
+
   if not @readings.has(question) { fail EditError.not_consulted }
   for label, line in @lines {
     if line.uses(question) { fail EditError.in_use(label) }
