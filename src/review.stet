@@ -21,6 +21,7 @@ fn differences(before: Readings, after: Readings) -> Changes {
   }
 
   claim total_cost(result) == 0
+  claim every _, change in result { change.cost == 0 }
 
   var changes: Changes = Map()
   for question, was in before {
@@ -33,12 +34,24 @@ fn differences(before: Readings, after: Readings) -> Changes {
 
 // What a line would be worth if only its quantity had changed.
 fn worth_at_old_price(line: Line, before: Readings, after: Readings) -> Cents {
+  claim result == (line.comes_to(after, before) else 0)
+
   quantity = line.quantity_in(after) else return 0
   price = line.price_in(before) else return 0
   extend(line.times, quantity, price)
 }
 
 spec fn total_cost(changes: Changes) -> Int { changes.values().sum(change => change.cost) }
+
+// What a change to one reading adds to one line.
+spec fn cost_to_line(line: Line, question: Question, before: Readings, after: Readings) -> Int {
+  if not line.uses(question) { return 0 }
+
+  was = line.comes_to(before, before) else 0
+  with_new_quantity = line.comes_to(after, before) else 0
+  now = line.comes_to(after, after) else 0
+  if question is :quantity(_) { with_new_quantity - was } else { now - with_new_quantity }
+}
 
 // Only the costs differ.
 spec fn are_same_changes(first: Changes, second: Changes) -> Bool {
@@ -52,6 +65,9 @@ fn charge(edit changes: Changes, question: Question?, cost: Cents) {
   proved require cost == 0 or question is some(changed) and changes.has(changed)
   claim total_cost(changes) == total_cost(old changes) + cost
   claim are_same_changes(changes, old changes)
+  claim every changed, change in changes {
+    change.cost == (old changes)[changed].cost + if question == changed { cost } else { 0 }
+  }
 
   if edit changes.get(question else return) is some(change) { change.cost += cost }
 }
@@ -73,6 +89,12 @@ pub fn review(sheet: Sheet, prices: Prices) -> Review {
   // No cent of the difference goes unexplained, or is counted twice.
   claim total_cost(result.changes) == result.after.total() - sheet.total()
 
+  // Each change is charged with what it does to the lines that use it, and nothing else.
+  claim every question, change in result.changes {
+    change.cost == sheet.lines.values()
+      .sum(line => cost_to_line(line, question, sheet.readings, result.after.readings))
+  }
+
   after = sheet.refreshed(prices)
   var changes = differences(sheet.readings, after.readings)
   spec uncosted = changes
@@ -82,6 +104,10 @@ pub fn review(sheet: Sheet, prices: Prices) -> Review {
     invariant total_cost(changes)
       == lines[..at].sum(done => done.worth(after.readings))
         - lines[..at].sum(done => done.worth(sheet.readings))
+    invariant every question, change in changes {
+      change.cost
+        == lines[..at].sum(done => cost_to_line(done, question, sheet.readings, after.readings))
+    }
 
     midway = worth_at_old_price(line, sheet.readings, after.readings)
     charge(edit changes, line.quantity_question(), midway - line.worth(sheet.readings))
