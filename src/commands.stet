@@ -1,5 +1,7 @@
 // Commands return their text for main to print, so a slow reader can't keep the folder locked.
 import io
+import ./folder
+import ./job { Job }
 import ./money { Cents, amount_text }
 import ./names { Name }
 import ./options { Command }
@@ -16,6 +18,10 @@ fn init(store: Store) -> Text {
 }
 
 fn update_prices(store: Store, update: Update) -> Text {
+  claim before Store.save_job(_, saved) {
+    last Store.load returned job and saved.prices.follows(job.prices, update)
+  }
+
   store.change((edit job) => job.update(update))
   reports.updated(update)
 }
@@ -33,6 +39,20 @@ fn open(store: Store, name: Name) -> Text {
 }
 
 fn submit(store: Store, name: Name) -> Text {
+  // What's judged is the section's own session, and what's saved is the job that accepted it.
+  claim before Job.submit(job, submitted, sheet) {
+    submitted == name
+      and last Store.load_session(_, section) returned loaded
+      and identical(loaded, sheet)
+      and identical(job.sections.get(name), some(section))
+  }
+
+  claim before Store.save_job(_, saved) {
+    saved.sections.get(name)?.accepted is some(sheet)
+      and sheet.stands_on(saved.prices)
+      and sheet.is_finished()
+  }
+
   total = store.change((edit job) => {
     sheet = store.load_session(job.section(name))
     job.submit(name, sheet)
@@ -74,6 +94,27 @@ pub fn run(store: Store, command: Command) -> Text {
       | :summary
       | :watch {
     Store.lock never called
+  }
+
+  // A command that reports a change has saved it, and one that only reads saves nothing.
+  claim match command {
+    :init => if succeeds { Store.save_new returned _ }
+    :rate(_, _)
+      | :quantity(_, _)
+      | :quote(_, _, _, _)
+      | :withdraw(_, _)
+      | :import(_)
+      | :open(_)
+      | :submit(_)
+      | :drop(_)
+      | :seal(_) => if succeeds { Store.save_job returned _ }
+    :look(_, _)
+      | :line(_, _, _)
+      | :remove(_, _)
+      | :forget(_, _)
+      | :refresh(_)
+      | :discard(_) => if succeeds { Store.save_session returned _ }
+    :prices | :show(_, _) | :summary | :watch => folder.save never called
   }
 
   match command {

@@ -34,6 +34,8 @@ fn set_group(draft: PendingFile, path: Path, group: Int) {
 // Saves a file whole or not at all. A new one has the folder's group, and is as open as the folder
 // is, from the moment that it has its name. No link is followed.
 pub fn save(path: Path, name: Str, contents: [u8], overwrite: Overwrite) {
+  claim if succeeds { PendingFile.commit returned _ }
+
   folder = io.Folder.open_to_edit(path)
   access = file_details.metadata_of(folder)
   _ = ProcessControl.umask(~access.mode & 0o777)

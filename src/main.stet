@@ -16,11 +16,25 @@ import ./store { Store, Trouble }
 claim never uses files except [
   files.read,
   Store.create,
-  Store.change,
-  Store.change_session,
-  Store.discard_session,
-  Store.seal,
+  Store.open_lock,
+  Store.save_job,
+  Store.save_session,
+  store.try_lock_session,
+  Store.lock,
 ]
+
+// Once a command has read that the bid is sealed, it saves neither the job nor a session.
+claim before Store.save_job(_, _) {
+  Store.lock returned _ and last Store.load returned job and job.sealed_total is none
+}
+
+claim before Store.save_session(_, section, _) {
+  any Store.lock_session(_, name) returned _ {
+    last Store.load returned job
+      and job.sealed_total is none
+      and identical(job.sections.get(name), some(section))
+  }
+}
 
 const exit_refused: u8 = 1
 const exit_bad_input: u8 = 2

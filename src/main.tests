@@ -306,6 +306,10 @@ test "a sealed bid refuses every change" with scenarios {
       "withdraw rebar acme",
       "open roof",
       "line doors x --price 1",
+      "look doors rate sand",
+      "remove doors fire-doors",
+      "forget concrete rate ready-mix",
+      "refresh doors",
       "submit doors",
       "discard doors",
       "drop doors",
@@ -314,6 +318,8 @@ test "a sealed bid refuses every change" with scenarios {
       expect run_command(command) == complaint(1, "the bid is sealed")
     }
 
+    expect run_command("import -", input: "kind,name,value,supplier,lead\n")
+      == complaint(1, "the bid is sealed")
     expect read_file("job.json") == sealed
 
     write_file("job.json", sealed.replace("600.0000", "599.0000"))

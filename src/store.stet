@@ -135,12 +135,21 @@ fn Store.lock_session(self, name: Name) -> io.File {
   locks
 }
 
+fn Store.save_job(self, job: Job) {
+  claim if succeeds { folder.save returned _ }
+
+  folder.save(@folder, job_file, json.encode(job), :writable)
+}
+
 // Every change to the job goes through here. If `change` fails, nothing is saved.
 pub fn Store.change<T: Owned, E>(self, change: fn(edit Job) -> T fails E) -> T {
+  claim before Store.load(_) { Store.lock returned _ } except [change]
+
   _lock = @lock()
   var job = @load()
+  job.check_unsealed()
   outcome = change(edit job)
-  folder.save(@folder, job_file, json.encode(job), :writable)
+  @save_job(job)
   outcome
 }
 
@@ -153,12 +162,29 @@ pub fn Store.load_session(self, section: Section) -> Sheet {
 }
 
 fn Store.save_session(self, section: Section, sheet: Sheet) {
+  claim if succeeds { folder.save returned _ }
+
   folder.save(@folder, session_file(section), json.encode(Session { sheet }), :writable)
+}
+
+spec fn is_found_unchanged(section: Section, accepted: Sheet) -> Bool {
+  any Store.load_session(_, asked) returned sheet {
+    asked.session == section.session and sheet == accepted
+  }
 }
 
 // Returns the accepted sections whose sessions have moved on since. Sessions no longer count
 // once the bid is sealed.
 pub fn Store.revised_sections(self, job: Job) -> Set<Name> {
+  // No accepted section is passed over unless its session was read, and found to be the same.
+  claim if succeeds and job.sealed_total is none {
+    every name, section in job.sections {
+      if section.accepted is some(accepted) and not result.has(name) {
+        is_found_unchanged(section, accepted)
+      }
+    }
+  }
+
   var revised = Set<Name>()
   if job.sealed_total is not none { return revised }
 
@@ -177,6 +203,8 @@ pub fn Store.change_session<T: Owned, E>(
   name: Name,
   change: fn(edit Sheet, Prices) -> T fails E,
 ) -> T {
+  claim before Store.load(_) { Store.lock_session(name: name) returned _ } except [change]
+
   _session_lock = @lock_session(name)
   job = @load()
   job.check_unsealed()
@@ -191,6 +219,10 @@ pub fn Store.change_session<T: Owned, E>(
 // that one second, so that no buyer waits behind an estimator. It doesn't decode the session, so it
 // also clears one that's damaged.
 pub fn Store.discard_session(self, name: Name) {
+  claim before Store.lock(_) { Store.lock_session(name: name) returned _ }
+  claim before Store.load(_) { Store.lock returned _ }
+  claim before Store.save_session(_, section, sheet) { identical(sheet, section.baseline()) }
+
   _session_lock = @lock_session(name)
   _lock = @lock()
   job = @load()
@@ -202,6 +234,15 @@ pub fn Store.discard_session(self, name: Name) {
 // Every session stays locked from before it's read until the seal is saved. One that's being edited
 // at this moment counts as revised, so the seal never waits for an estimator.
 pub fn Store.seal(self, total: Cents) {
+  claim before Store.save_job(_, saved) { saved.sealed_total == total and saved.is_seal_intact() }
+
+  // The bid leaves out no work that was in a session.
+  claim before Store.save_job(_, saved) {
+    every _, section in saved.sections {
+      section.accepted is some(accepted) and is_found_unchanged(section, accepted)
+    }
+  }
+
   locks = @open_lock(session_locks_file)
   @change((edit job) => {
     in_use = job.sections.keys().filter(name => not try_lock_session(locks, name))
