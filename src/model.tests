@@ -9,7 +9,18 @@ type Trade = walls | floors
 type Dollars = Int where 1 <= it <= 3
 type Lead = Int where 0 <= it <= 2
 
+type Label = base | extra | trim
+
+table Times | text: Str | thousandths: Int {
+  one       | "1"       | 1000
+  waste     | "1.05"    | 1050
+  third     | "0.335"   | 335
+}
+
 type Topic = rate(Material) | area | cheapest(Material, Lead?)
+type Price = fixed(Dollars) | rate(Material) | cheapest(Material, Lead?)
+
+data Item { times: Times, by_area: Bool, price: Price }
 
 type Step =
   | rate(Material, Dollars)
@@ -17,8 +28,7 @@ type Step =
   | quote(Material, Supplier, Dollars, Lead?)
   | withdraw(Material, Supplier)
   | look(Trade, Topic)
-  | rate_line(Trade, Material)
-  | search_line(Trade, Material, Lead?)
+  | line(Trade, Label, Item)
   | refresh(Trade)
   | submit(Trade)
   | discard(Trade)
@@ -26,8 +36,7 @@ type Step =
 data Offer { material: Material, supplier: Supplier, price: Int, lead: Lead? }
 data Seen { value: Int?, supplier: Supplier? = none }
 
-// Each line is the area times a price, and is labeled by its material.
-data Work { lines: Map<Material, Topic> = Map(), seen: Map<Topic, Seen> = Map() }
+data Work { lines: Map<Label, Item> = Map(), seen: Map<Topic, Seen> = Map() }
 
 data Model {
   rates: Map<Material, Int> = Map(),
@@ -55,14 +64,40 @@ fn Model.right_answers(self, topic: Topic) -> List<Seen> {
   }
 }
 
-fn Model.changes(self, work: Work) -> Int {
-  work.seen.count((topic, seen) => not @right_answers(topic).has(seen))
+fn Model.changed_topics(self, work: Work) -> List<Topic> {
+  work.seen.keys().filter(topic => not @right_answers(topic).has(work.seen[topic]))
 }
 
-fn Work.total(self) -> Int? {
-  var total = 0
-  for _, topic in @lines { total += (try @seen[:area].value) * (try @seen[topic].value) }
-  total
+fn Item.topics(self) -> List<Topic> {
+  area: List<Topic> = if @by_area { [:area] } else { [] }
+  match @price {
+    :fixed(_) => area
+    :rate(material) => area + [:rate(material)]
+    :cheapest(material, limit) => area + [:cheapest(material, limit)]
+  }
+}
+
+fn Work.cents(self, item: Item) -> Int? {
+  var thousandths = item.times.thousandths
+  if item.price is :fixed(dollars) { thousandths *= dollars }
+  for topic in item.topics() { thousandths *= try @seen[topic].value }
+  (thousandths + 5) / 10
+}
+
+fn Work.uses(self, topic: Topic) -> Bool { @lines.any((_, item) => item.topics().has(topic)) }
+
+fn Work.is_priced(self) -> Bool { @lines.all((_, item) => @cents(item) is not none) }
+
+fn Work.total(self) -> Int { @lines.values().sum(item => @cents(item) else 0) }
+
+fn dollars(cents: Int) -> Text { "{cents / 100}.{(cents % 100).zero_pad(2)}" }
+
+fn signed(cents: Int) -> Text {
+  if cents < 0 { "-{dollars(-cents)}" } else if cents > 0 { "+{dollars(cents)}" } else { "0.00" }
+}
+
+fn Work.total_text(self) -> Text {
+  if @is_priced() { dollars(@total()) } else { "incomplete" }
 }
 
 fn deadline(option: Str, days: Lead?) -> Text {
@@ -77,36 +112,87 @@ fn Topic.words(self) -> Text {
   }
 }
 
+fn Topic.heading(self) -> Text {
+  :cheapest(material, some(days)) = self else return @words()
+  "cheapest {material.name} within {days.with_noun("day", "days")}"
+}
+
+fn Seen.text(self, topic: Topic) -> Text {
+  value = @value else return "none"
+  if topic is :area { return "{value}" }
+  if @supplier is some(supplier) { "{value}.00 from {supplier.name}" } else { "{value}.00" }
+}
+
+fn Item.words(self) -> Text {
+  price = match @price {
+    :fixed(amount) => "price {amount}"
+    :rate(material) => Topic.rate(material).words()
+    :cheapest(material, limit) => Topic.cheapest(material, limit).words()
+  }
+
+  "--times {@times.text} --{price}{if @by_area { " --quantity area" } else { "" }}"
+}
+
+type Row = List<Text>
+
+// Splits a report into its cells, which are at least two spaces apart.
+fn rows_of(report: Str) -> List<Row> {
+  report.lines()
+    .map(line => line.split_text("  ").map(cell => Text(cell.trim())).filter(cell => cell != ""))
+}
+
 fn succeed(command: Str) -> Text {
   outcome = run_command(command)
   expect outcome.exit_code == 0
   outcome.stdout
 }
 
-// The spec leaves a tie open, so the model asks which of the right answers the program took.
+// The spec leaves a tie open, so the model looks at which of the right answers the program took.
 fn Model.record(edit self, trade: Trade, topic: Topic) {
   if @sessions[trade].seen.has(topic) { return }
 
-  shown = succeed("look {trade.name} {topic.words()}")
+  shown = succeed("show {trade.name}")
   seen = @right_answers(topic).first_where(answer => {
-    value = if answer.value is some(number) { ": {number}" } else { ": none" }
-    shown.contains(value) and shown.contains(answer.supplier?.name else "")
-  }) else panic("a wrong reading: {shown}")
+    shown.contains("  {topic.heading()}: {answer.text(topic)}\n")
+  }) else panic("a wrong reading of {topic.heading()}: {shown}")
 
   @sessions[trade].seen[topic] = seen
 }
 
-fn Model.set_line(edit self, trade: Trade, material: Material, topic: Topic) {
-  _ = succeed("line {trade.name} {material.name} --quantity area --{topic.words()}")
-  @record(trade, :area)
-  @record(trade, topic)
-  @sessions[trade].lines[material] = topic
+// Takes up the changes one at a time, the area first, and costs each by how far the total moves.
+// Returns what they cost in all.
+fn Model.check_changes(self, work: Work, report: Str) -> Text {
+  rows = rows_of(report)
+  topics = @changed_topics(work)
+  var repriced = copy work
+  for topic in topics.sorted_by(topic => topic is not :area) {
+    answers = @right_answers(topic)
+    before = repriced.total()
+    repriced.seen[topic] = answers[0]
+    is_lost = answers[0].value is none and work.uses(topic)
+    cost = if is_lost { "unpriced" } else { signed(repriced.total() - before) }
+    was = work.seen[topic].text(topic)
+    expect answers.any(now => rows.has([topic.heading(), was, now.text(topic), cost]))
+  }
+
+  is_known = work.is_priced() and repriced.is_priced()
+  cost = if is_known { signed(repriced.total() - work.total()) } else { "unknown" }
+
+  // There are two lines above the changes, and the total is right below them.
+  expect rows[2 + topics.size] == ["Total", work.total_text(), repriced.total_text(), cost]
+  cost
 }
 
 fn Model.refresh(edit self, trade: Trade) {
-  _ = succeed("refresh {trade.name}")
-  for topic, seen in copy @sessions[trade].seen {
-    if @right_answers(topic).has(seen) { continue }
+  report = succeed("refresh {trade.name}")
+  topics = @changed_topics(@sessions[trade])
+  if topics.is_empty() {
+    expect report == "Nothing that {trade.name} consulted has changed.\n"
+    return
+  }
+
+  _ = @check_changes(@sessions[trade], report)
+  for topic in topics {
     @sessions[trade].seen.swap_remove(topic)
     @record(trade, topic)
   }
@@ -115,20 +201,12 @@ fn Model.refresh(edit self, trade: Trade) {
 fn Model.submit(edit self, trade: Trade) {
   outcome = run_command("submit {trade.name}")
   work = @sessions[trade]
-  if @changes(work) > 0 {
-    // Besides the changes, there are two lines above them and two below.
-    expect outcome.exit_code == 1 and outcome.stdout.count("\n") == @changes(work) + 4
-    for topic, seen in work.seen {
-      name = if topic is :cheapest(_, some(_)) {
-        "  {topic.words().replace("--", "")} day"
-      } else {
-        "  {topic.words()}  "
-      }
-
-      expect outcome.stdout.contains(name) == not @right_answers(topic).has(seen)
-    }
-  } else if work.total() is some(total) {
-    expect outcome.stdout == "Accepted {trade.name} at {total}.00.\n"
+  changes = @changed_topics(work).size
+  if changes > 0 {
+    expect outcome.exit_code == 1 and outcome.stdout.count("\n") == changes + 4
+    _ = @check_changes(work, outcome.stdout)
+  } else if work.is_priced() {
+    expect outcome.stdout == "Accepted {trade.name} at {work.total_text()}.\n"
     @accepted[trade] = work
   } else {
     expect outcome.exit_code == 1 and outcome.stderr.contains("unpriced")
@@ -160,9 +238,16 @@ fn Model.play(edit self, step: Step) {
       outcome = run_command("withdraw {material.name} {supplier.name}")
       expect outcome.exit_code == if @remove_offer(material, supplier) { 0 } else { 1 }
     }
-    :look(trade, topic) => @record(trade, topic)
-    :rate_line(trade, material) => @set_line(trade, material, :rate(material))
-    :search_line(trade, material, limit) => @set_line(trade, material, :cheapest(material, limit))
+    :look(trade, topic) => {
+      shown = succeed("look {trade.name} {topic.words()}")
+      @record(trade, topic)
+      expect shown.starts_with("{topic.heading()}: {@sessions[trade].seen[topic].text(topic)}")
+    }
+    :line(trade, label, item) => {
+      _ = succeed("line {trade.name} {label.name} {item.words()}")
+      for topic in item.topics() { @record(trade, topic) }
+      @sessions[trade].lines[label] = item
+    }
     :refresh(trade) => @refresh(trade)
     :submit(trade) => @submit(trade)
     :discard(trade) => {
@@ -172,18 +257,37 @@ fn Model.play(edit self, step: Step) {
   }
 }
 
+fn Model.status(self, trade: Trade) -> Text {
+  work = @accepted[trade]
+  if not @changed_topics(work).is_empty() { return "STALE" }
+  if @sessions[trade] == work { "current" } else { "being revised" }
+}
+
+fn Model.total(self) -> Int { @accepted.values().sum(work => work.total()) }
+
+fn Model.is_ready(self) -> Bool { @sessions.all((trade, _) => @status(trade) == "current") }
+
 fn Model.check_summary(self) {
-  rows = succeed("summary").lines().map(row => Text(row))
-  for at, trade in Trade.all {
-    expect rows[at + 1].contains("STALE") == (@changes(@accepted[trade]) > 0)
+  summary = succeed("summary")
+  rows = rows_of(summary)
+  for at, trade in @sessions.keys() {
+    work = @accepted[trade]
+    var expected: Row = [trade.name, @status(trade), work.total_text()]
+    if @status(trade) == "STALE" {
+      details = summary.find_bytes("Since {trade.name}") else panic("no changes in {summary}")
+      expected.push(@check_changes(work, summary[details..]))
+    }
+
+    expect rows[at + 1] == expected
   }
+
+  expect rows[@sessions.size + 1] == ["Total", dollars(@total())]
+  expect summary.ends_with("\nReady to seal.\n") == @is_ready()
 }
 
 fn Model.check_seal(self) {
-  total = @accepted.values().sum(work => work.total() else panic("accepted work is priced"))
-  is_ready = @accepted.all((trade, work) => @changes(work) == 0 and @sessions[trade] == work)
-  expect run_command("seal {total}.01").exit_code == 1
-  expect run_command("seal {total}").exit_code == if is_ready { 0 } else { 1 }
+  expect run_command("seal {dollars(@total() + 1)}").exit_code == 1
+  expect run_command("seal {dollars(@total())}").exit_code == if @is_ready() { 0 } else { 1 }
 }
 
 // Both sections start out accepted, so that even a short day can make one stale.
@@ -191,8 +295,8 @@ const morning: List<Step> = [
   :area(2),
   :rate(:sand, 2),
   :quote(:lime, :acme, 2, 1),
-  :rate_line(:walls, :sand),
-  :search_line(:floors, :lime, 1),
+  :line(:walls, :base, Item { times: :one, by_area: true, price: :rate(:sand) }),
+  :line(:floors, :base, Item { times: :one, by_area: true, price: :cheapest(:lime, 1) }),
   :submit(:walls),
   :submit(:floors),
 ]
