@@ -1,6 +1,6 @@
 // Plays generated bid days through the real main, beside a plain model of the spec that shares no
 // code with it. Prices are whole dollars, and are few, so that ties and returns are common.
-import server/scenarios { run_command }
+import server/scenarios { CommandResult, run_command }
 import ./main as program
 
 type Material = sand | lime
@@ -22,22 +22,30 @@ type Price = fixed(Dollars) | rate(Material) | cheapest(Material, Lead?)
 
 data Item { times: Times, by_area: Bool, price: Price }
 
-type Step =
+type News =
   | rate(Material, Dollars)
   | area(Dollars)
   | quote(Material, Supplier, Dollars, Lead?)
   | withdraw(Material, Supplier)
-  | look(Trade, Topic)
-  | line(Trade, Label, Item)
-  | refresh(Trade)
-  | submit(Trade)
-  | discard(Trade)
+
+type Action =
+  | look(Topic)
+  | line(Label, Item)
+  | remove(Label)
+  | forget(Topic)
+  | refresh
+  | submit
+  | discard
+  | drop
+
+type Step = buy(News) | import(List<News>) | open(Trade) | work(Trade, Action)
 
 data Offer { material: Material, supplier: Supplier, price: Int, lead: Lead? }
 data Seen { value: Int?, supplier: Supplier? = none }
 
 data Work { lines: Map<Label, Item> = Map(), seen: Map<Topic, Seen> = Map() }
 
+// A section is in the bid if it has a session.
 data Model {
   rates: Map<Material, Int> = Map(),
   area: Int = 2,
@@ -147,6 +155,11 @@ fn succeed(command: Str) -> Text {
   outcome.stdout
 }
 
+fn expect_refusal(command: Str, reason: Str) {
+  outcome = run_command(command)
+  expect outcome.exit_code == 1 and outcome.stdout == "" and outcome.stderr.contains(reason)
+}
+
 // The spec leaves a tie open, so the model looks at which of the right answers the program took.
 fn Model.record(edit self, trade: Trade, topic: Topic) {
   if @sessions[trade].seen.has(topic) { return }
@@ -183,8 +196,7 @@ fn Model.check_changes(self, work: Work, report: Str) -> Text {
   cost
 }
 
-fn Model.refresh(edit self, trade: Trade) {
-  report = succeed("refresh {trade.name}")
+fn Model.refresh(edit self, trade: Trade, report: Str) {
   topics = @changed_topics(@sessions[trade])
   if topics.is_empty() {
     expect report == "Nothing that {trade.name} consulted has changed.\n"
@@ -198,13 +210,14 @@ fn Model.refresh(edit self, trade: Trade) {
   }
 }
 
-fn Model.submit(edit self, trade: Trade) {
-  outcome = run_command("submit {trade.name}")
+fn Model.submit(edit self, trade: Trade, outcome: CommandResult) {
   work = @sessions[trade]
   changes = @changed_topics(work).size
   if changes > 0 {
     expect outcome.exit_code == 1 and outcome.stdout.count("\n") == changes + 4
     _ = @check_changes(work, outcome.stdout)
+  } else if work.lines.is_empty() {
+    expect outcome.exit_code == 1 and outcome.stderr.contains("no lines")
   } else if work.is_priced() {
     expect outcome.stdout == "Accepted {trade.name} at {work.total_text()}.\n"
     @accepted[trade] = work
@@ -219,63 +232,175 @@ fn Model.remove_offer(edit self, material: Material, supplier: Supplier) -> Bool
   @offers.size < count
 }
 
-fn Model.play(edit self, step: Step) {
-  match step {
-    :rate(material, price) => {
-      _ = succeed("rate {material.name} {price}")
-      @rates[material] = price
-    }
-    :area(area) => {
-      _ = succeed("quantity area {area}")
-      @area = area
-    }
+// Returns false for the withdrawal of a quote that isn't there.
+fn Model.hear(edit self, news: News) -> Bool {
+  match news {
+    :rate(material, price) => @rates[material] = price
+    :area(area) => @area = area
     :quote(material, supplier, price, lead) => {
-      _ = succeed("quote {material.name} {supplier.name} {price}{deadline("--lead", lead)}")
       _ = @remove_offer(material, supplier)
       @offers.push(Offer { material, supplier, price, lead })
     }
-    :withdraw(material, supplier) => {
-      outcome = run_command("withdraw {material.name} {supplier.name}")
-      expect outcome.exit_code == if @remove_offer(material, supplier) { 0 } else { 1 }
-    }
-    :look(trade, topic) => {
-      shown = succeed("look {trade.name} {topic.words()}")
+    :withdraw(material, supplier) => return @remove_offer(material, supplier)
+  }
+
+  true
+}
+
+fn News.command(self) -> Text {
+  match self {
+    :rate(material, price) => "rate {material.name} {price}"
+    :area(area) => "quantity area {area}"
+    :quote(material, supplier, price, lead) =>
+      "quote {material.name} {supplier.name} {price}{deadline("--lead", lead)}"
+    :withdraw(material, supplier) => "withdraw {material.name} {supplier.name}"
+  }
+}
+
+fn News.csv(self) -> Text {
+  match self {
+    :rate(material, price) => "rate,{material.name},{price},,\n"
+    :area(area) => "quantity,area,{area},,\n"
+    :quote(material, supplier, price, lead) =>
+      "quote,{material.name},{price},{supplier.name},{lead.map(days => "{days}") else ""}\n"
+    :withdraw(material, supplier) => "withdraw,{material.name},,{supplier.name},\n"
+  }
+}
+
+fn Model.import(edit self, batch: [News]) {
+  var imported = copy self, file = "kind,name,value,supplier,lead\n", is_valid = true
+  for news in batch {
+    file += news.csv()
+    if not imported.hear(news) { is_valid = false }
+  }
+
+  expect run_command("import -", input: file).exit_code == if is_valid { 0 } else { 1 }
+  if is_valid { self = imported }
+}
+
+fn Action.command(self, trade: Trade) -> Text {
+  match self {
+    :look(topic) => "look {trade.name} {topic.words()}"
+    :line(label, item) => "line {trade.name} {label.name} {item.words()}"
+    :remove(label) => "remove {trade.name} {label.name}"
+    :forget(topic) => "forget {trade.name} {topic.words()}"
+    :refresh => "refresh {trade.name}"
+    :submit => "submit {trade.name}"
+    :discard => "discard {trade.name}"
+    :drop => "drop {trade.name}"
+  }
+}
+
+fn Model.act(edit self, trade: Trade, action: Action) {
+  command = action.command(trade)
+  work = @sessions.get(trade) else return expect_refusal(command, "no section")
+  match action {
+    :look(topic) => {
+      shown = succeed(command)
       @record(trade, topic)
       expect shown.starts_with("{topic.heading()}: {@sessions[trade].seen[topic].text(topic)}")
     }
-    :line(trade, label, item) => {
-      _ = succeed("line {trade.name} {label.name} {item.words()}")
+    :line(label, item) => {
+      _ = succeed(command)
       for topic in item.topics() { @record(trade, topic) }
       @sessions[trade].lines[label] = item
     }
-    :refresh(trade) => @refresh(trade)
-    :submit(trade) => @submit(trade)
-    :discard(trade) => {
-      _ = succeed("discard {trade.name}")
-      @sessions[trade] = @accepted[trade]
+    :remove(label) if not work.lines.has(label) => expect_refusal(command, "no line")
+    :remove(label) => {
+      _ = succeed(command)
+      @sessions[trade].lines.swap_remove(label)
+    }
+    :forget(topic) if not work.seen.has(topic) => expect_refusal(command, "hasn't consulted")
+    :forget(topic) if work.uses(topic) => expect_refusal(command, "uses that")
+    :forget(topic) => {
+      _ = succeed(command)
+      @sessions[trade].seen.swap_remove(topic)
+    }
+    :refresh => @refresh(trade, succeed(command))
+    :submit => @submit(trade, run_command(command))
+    :discard => {
+      _ = succeed(command)
+      @sessions[trade] = @accepted.get(trade) else Work {}
+    }
+    :drop => {
+      _ = succeed(command)
+      @sessions.retain((other, _) => other != trade)
+      @accepted.swap_remove(trade)
+    }
+  }
+}
+
+fn Model.play(edit self, step: Step) {
+  match step {
+    :buy(news) => expect run_command(news.command()).exit_code == if @hear(news) { 0 } else { 1 }
+    :import(batch) => @import(batch)
+    :open(trade) if @sessions.has(trade) => expect_refusal("open {trade.name}", "already")
+    :open(trade) => {
+      _ = succeed("open {trade.name}")
+      @sessions[trade] = Work {}
+    }
+    :work(trade, action) => @act(trade, action)
+  }
+}
+
+fn Model.check_prices(self) {
+  var expected: List<Row> = [["quantity", "area", "{@area}"]]
+  for material, price in @rates { expected.push(["rate", material.name, "{price}.00"]) }
+  for offer in @offers {
+    lead = offer.lead.map(days => " in {days.with_noun("day", "days")}") else ""
+    expected.push([
+      "quote",
+      offer.material.name,
+      "{offer.price}.00",
+      "from {offer.supplier.name}{lead}",
+    ])
+  }
+
+  expect rows_of(succeed("prices")).sorted() == expected.sorted()
+}
+
+fn Model.check_session(self, trade: Trade, work: Work) {
+  rows = rows_of(succeed("show {trade.name}"))
+  lines = rows[..work.lines.size].map(row => (row[0], row[2]))
+  expect lines.sorted()
+    == work.lines
+      .map((label, item) => (Text(label.name), work.cents(item).map(dollars) else "unpriced"))
+      .sorted()
+  expect rows[work.lines.size] == ["Total", work.total_text()]
+
+  readings = rows.last_items(max(rows.size - work.lines.size - 3, 0)).map(row => row[0])
+  expect readings.size == work.seen.size
+  for topic, seen in work.seen {
+    reading = "{topic.heading()}: {seen.text(topic)}"
+    expect if @right_answers(topic).has(seen) {
+      readings.has(reading)
+    } else {
+      readings.any(shown => shown.starts_with("{reading} (stale, now "))
     }
   }
 }
 
 fn Model.status(self, trade: Trade) -> Text {
-  work = @accepted[trade]
+  work = @accepted.get(trade) else return "not submitted"
   if not @changed_topics(work).is_empty() { return "STALE" }
   if @sessions[trade] == work { "current" } else { "being revised" }
 }
 
 fn Model.total(self) -> Int { @accepted.values().sum(work => work.total()) }
 
-fn Model.is_ready(self) -> Bool { @sessions.all((trade, _) => @status(trade) == "current") }
+fn Model.is_ready(self) -> Bool {
+  not @sessions.is_empty() and @sessions.all((trade, _) => @status(trade) == "current")
+}
 
 fn Model.check_summary(self) {
   summary = succeed("summary")
   rows = rows_of(summary)
   for at, trade in @sessions.keys() {
-    work = @accepted[trade]
-    var expected: Row = [trade.name, @status(trade), work.total_text()]
+    var expected: Row = [trade.name, @status(trade)]
+    if @accepted.get(trade) is some(work) { expected.push(work.total_text()) }
     if @status(trade) == "STALE" {
       details = summary.find_bytes("Since {trade.name}") else panic("no changes in {summary}")
-      expected.push(@check_changes(work, summary[details..]))
+      expected.push(@check_changes(@accepted[trade], summary[details..]))
     }
 
     expect rows[at + 1] == expected
@@ -292,13 +417,13 @@ fn Model.check_seal(self) {
 
 // Both sections start out accepted, so that even a short day can make one stale.
 const morning: List<Step> = [
-  :area(2),
-  :rate(:sand, 2),
-  :quote(:lime, :acme, 2, 1),
-  :line(:walls, :base, Item { times: :one, by_area: true, price: :rate(:sand) }),
-  :line(:floors, :base, Item { times: :one, by_area: true, price: :cheapest(:lime, 1) }),
-  :submit(:walls),
-  :submit(:floors),
+  :import([:area(2), :rate(:sand, 2), :quote(:lime, :acme, 2, 1)]),
+  :open(:walls),
+  :open(:floors),
+  :work(:walls, :line(:base, Item { times: :one, by_area: true, price: :rate(:sand) })),
+  :work(:floors, :line(:base, Item { times: :one, by_area: true, price: :cheapest(:lime, 1) })),
+  :work(:walls, :submit),
+  :work(:floors, :submit),
 ]
 
 test "a bid day goes as the model says" (steps: List<Step>, catches_up: Bool) with scenarios {
@@ -306,20 +431,17 @@ test "a bid day goes as the model says" (steps: List<Step>, catches_up: Bool) wi
   scenarios.run(program.main, autostart: false, () => {
     var model = Model {}
     _ = succeed("init")
-    for trade in Trade.all {
-      _ = succeed("open {trade.name}")
-      model.sessions[trade] = Work {}
-    }
-
     for step in morning { model.play(step) }
     for step in steps {
       model.play(step)
       model.check_summary()
+      model.check_prices()
+      for trade, work in model.sessions { model.check_session(trade, work) }
     }
 
     for trade in Trade.all {
-      if catches_up { model.refresh(trade) }
-      model.submit(trade)
+      if catches_up { model.act(trade, :refresh) }
+      model.act(trade, :submit)
     }
 
     model.check_seal()
