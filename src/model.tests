@@ -1,5 +1,6 @@
 // Plays generated bid days through the real main, beside a plain model of the spec that shares no
 // code with it. Prices are whole dollars, and are few, so that ties and returns are common.
+import random { Rng }
 import server/scenarios { CommandResult, run_command }
 import ./main as program
 
@@ -426,8 +427,7 @@ const morning: List<Step> = [
   :work(:floors, :submit),
 ]
 
-test "a bid day goes as the model says" (steps: List<Step>, catches_up: Bool) with scenarios {
-  set_time_limit(120s)
+fn play_day(steps: [Step], catches_up: Bool) {
   scenarios.run(program.main, autostart: false, () => {
     var model = Model {}
     _ = succeed("init")
@@ -446,4 +446,57 @@ test "a bid day goes as the model says" (steps: List<Step>, catches_up: Bool) wi
 
     model.check_seal()
   })
+}
+
+test "a bid day goes as the model says" (steps: List<Step>, catches_up: Bool) with scenarios {
+  set_time_limit(120s)
+  play_day(steps, catches_up)
+}
+
+fn pick<T: Copy>(edit rng: Rng, choices: [T]) -> T { choices[rng.below(choices.size)] }
+
+// Draws mostly what keeps both sections in play: news, lines, refreshes and submissions.
+fn draw_step(edit rng: Rng) -> Step {
+  trade = pick(edit rng, Trade.all)
+  material = pick(edit rng, Material.all)
+  label = pick(edit rng, Label.all)
+  lead = draw_lead(edit rng)
+  topic = pick<Topic>(edit rng, [:rate(material), :area, :cheapest(material, lead)])
+  price = pick<Price>(edit rng, [:fixed(2), :rate(material), :cheapest(material, lead)])
+  item = Item { times: pick(edit rng, Times.all), by_area: rng.chance(0.7), price }
+  match rng.below(100) {
+    0..=24 => :buy(draw_news(edit rng))
+    25..=31 => :import([draw_news(edit rng), draw_news(edit rng), draw_news(edit rng)])
+    32..=36 => :open(trade)
+    37..=41 => :work(trade, :look(topic))
+    42..=56 => :work(trade, :line(label, item))
+    57..=62 => :work(trade, :remove(label))
+    63..=70 => :work(trade, :forget(topic))
+    71..=81 => :work(trade, :refresh)
+    82..=95 => :work(trade, :submit)
+    96..=98 => :work(trade, :discard)
+    else => :work(trade, :drop)
+  }
+}
+
+fn draw_lead(edit rng: Rng) -> Lead? { pick<Lead?>(edit rng, [none, 0, 1, 2]) }
+
+fn draw_news(edit rng: Rng) -> News {
+  material = pick(edit rng, Material.all)
+  supplier = pick(edit rng, Supplier.all)
+  figure = pick<Dollars>(edit rng, [1, 2, 3])
+  match rng.below(7) {
+    0..=1 => :rate(material, figure)
+    2 => :area(figure)
+    3 => :withdraw(material, supplier)
+    else => :quote(material, supplier, figure, draw_lead(edit rng))
+  }
+}
+
+// A plain run gives the test above only a few short days, so these are played in every run.
+test "long bid days go as the model says" with scenarios {
+  set_time_limit(120s)
+  day = each(0..20)
+  var rng = random.new(u64(day))
+  play_day(List.filled_by(50, _ => draw_step(edit rng)), catches_up: day % 4 != 0)
 }
