@@ -212,6 +212,21 @@ test "a line that has lost its quote isn't shown as a saving, or accepted" with 
   })
 }
 
+test "a line that waits for its quantity comes back when that's measured" with scenarios {
+  with_session(() => {
+    expect bidday("line concrete curb --quantity curb --price 9")
+      == "quantity curb: none\ncurb  ? (curb) x 9.00  unpriced\n"
+    _ = bidday("rate ready-mix 150")
+    _ = bidday("refresh concrete")
+    expect run_command("submit concrete") == complaint(1, "these lines are unpriced: curb")
+    _ = bidday("quantity curb 10")
+    expect run_command("submit concrete").stdout.contains("""
+        quantity curb  none        10          +90.00
+        Total          incomplete  31,110.00  unknown
+      """)
+  })
+}
+
 test "an empty section isn't accepted" with scenarios {
   with_prices(() => {
     _ = bidday("open roof")

@@ -42,3 +42,7 @@ test "a bad row is reported by its line" {
 test "a misspelled heading is refused" {
   expect parse("kind,name,value,supplier,leed\n") fails Unreadable { .. }
 }
+
+test "a file in another encoding is refused, and not read with a garbled name" {
+  expect parse(concat([header, "rate,b", [0xe9], "ton,1,,\n"])) fails Unreadable { .. }
+}

@@ -38,4 +38,5 @@ test "a saved sheet whose line has lost its reading is rejected" {
   saved = json.encode(slab_sheet())
   expect json.decode<Sheet>(saved) == slab_sheet()
   expect json.try_decode<Sheet>(saved.replace(`[{"rate":"ready-mix"}`, `[{"rate":"x"}`)) is none
+  expect json.try_decode<Sheet>(saved.replace(`[{"quantity":"slab"}`, `[{"quantity":"x"}`)) is none
 }
