@@ -1,5 +1,6 @@
 // These tests run the real main on a simulated machine.
 import sim
+import system { Disk }
 import tasks
 import server/scenarios {
   CommandResult, becomes_true, start_command, check_all_or_nothing, check_concurrent, read_file,
@@ -345,7 +346,8 @@ test "a sealed bid refuses every change" with scenarios {
 
 test "a seal and a change at once act as if one came first" with scenarios {
   with_bid(() => {
-    other = each("quote rebar birch 1 --lead 1", "open roof", "submit doors")
+    other =
+      each("quote rebar birch 1 --lead 1", "open roof", "submit doors", "seal 1", "seal 32475")
     (first, second) = each(("seal 32475", other), (other, "seal 32475"))
     check_concurrent(first, second, reads: ["summary", "prices"], busy: ["locked"])
   })
@@ -357,6 +359,17 @@ test "a seal and an edit at once never both succeed" with scenarios {
     (first, second) = each(("seal 32475", other), (other, "seal 32475"))
     check_concurrent(first, second, reads: ["summary", "show doors"], busy: ["busy"])
   })
+}
+
+// A seal that's refused lets go of the folder a moment before it lets go of the sessions.
+test "a seal doesn't take another seal's locks for an edit" with scenarios {
+  with_bid(() => main_host().run_function(() => {
+    locks = io.open_to_write("sessions.lock")
+    expect Disk.lock(locks.handle, 0, 1 << 61, :shared) is :done
+    expect Disk.lock(locks.handle, 1 << 61, 1 << 61, :shared) is :done
+    expect run_command("--wait 0s look doors rate sand").exit_code == 3
+    expect bidday("seal 32475") == "Sealed at 32,475.00.\n"
+  }))
 }
 
 // The line is free, so the stated total is right whether or not it's submitted in time.

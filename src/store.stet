@@ -5,7 +5,7 @@ import backoff
 import fnv
 import io
 import json { Json }
-import system { Disk }
+import system { Disk, Lock }
 import tasks
 import ./folder
 import ./job { Job, Section }
@@ -120,9 +120,9 @@ fn Store.lock(self) -> io.File {
 
 // Returns false if another command has the session. Its byte comes from the section's name, so that
 // it can be locked before the job is read, and so that one open file can lock them all.
-fn try_lock_session(locks: io.File, name: Name) -> Bool {
+fn try_lock_session(locks: io.File, name: Name, mode: Lock) -> Bool {
   byte = Int(fnv.hash_64("{name}") >> 2)
-  match Disk.lock(locks.handle, byte, 1, :exclusive) {
+  match Disk.lock(locks.handle, byte, 1, mode) {
     :done => true
     :failed(:busy) => false
     :failed(reason) => fail locks.error(reason)
@@ -131,7 +131,10 @@ fn try_lock_session(locks: io.File, name: Name) -> Bool {
 
 fn Store.lock_session(self, name: Name) -> io.File {
   locks = @open_lock(session_locks_file)
-  if not @keep_trying(() => try_lock_session(locks, name)) { fail Trouble.session_busy(name) }
+  if not @keep_trying(() => try_lock_session(locks, name, :exclusive)) {
+    fail Trouble.session_busy(name)
+  }
+
   locks
 }
 
@@ -232,7 +235,8 @@ pub fn Store.discard_session(self, name: Name) {
 }
 
 // Every session stays locked from before it's read until the seal is saved. One that's being edited
-// at this moment counts as revised, so the seal never waits for an estimator.
+// at this moment counts as revised, so the seal never waits for an estimator. The locks are shared,
+// so that another seal's don't look like edits.
 pub fn Store.seal(self, total: Cents) {
   claim before Store.save_job(_, saved) { saved.sealed_total == total and saved.is_seal_intact() }
 
@@ -245,7 +249,7 @@ pub fn Store.seal(self, total: Cents) {
 
   locks = @open_lock(session_locks_file)
   @change((edit job) => {
-    in_use = job.sections.keys().filter(name => not try_lock_session(locks, name))
+    in_use = job.sections.keys().filter(name => not try_lock_session(locks, name, :shared))
     var revised = @revised_sections(job)
     revised.extend(in_use)
     job.seal(total, revised)
