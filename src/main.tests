@@ -453,6 +453,32 @@ test "a section that's dropped and opened again starts empty" with scenarios {
   })
 }
 
+test "a job that's started over has none of the last job's lines" with scenarios {
+  with_bid(() => {
+    main_host().run_function(() => io.rename("job.json", "last-week.json"))
+    _ = bidday("init")
+    _ = bidday("open roof")
+    _ = bidday("line roof tiles --price 5000")
+    expect bidday("show roof") == """
+      tiles  5,000.00  5,000.00
+      Total            5,000.00
+
+      """
+  })
+}
+
+test "a section that's opened after a backup is restored starts empty" with scenarios {
+  with_bid(() => {
+    backup = read_file("job.json") else panic("the job was saved")
+    _ = bidday("open roof")
+    _ = bidday("line roof tiles --price 5000")
+    write_file("job.json", backup)
+    _ = bidday("open windows")
+    _ = bidday("line windows frames --price 600")
+    expect bidday("submit windows") == "Accepted windows at 600.00.\n"
+  })
+}
+
 test "a discard and other work on its section act as if one came first" with scenarios {
   with_bid(() => {
     _ = bidday("line doors closers --price 200")
