@@ -52,4 +52,5 @@
 - `init` refuses a sticky folder that others can write to, such as one of mode 3770, since nobody
   could save a colleague's file there. If a job is already in one, a save that's denied says why.
 - Links that lead out of the folder aren't followed.
-- A dropped section's session file stays in the folder, and is never read again.
+- A new section starts empty, even if job.json was started over or restored from a backup. Session
+  files that a dropped section or an earlier job left behind stay in the folder, untouched.

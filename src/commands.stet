@@ -34,7 +34,7 @@ fn import_prices(store: Store, file: Path?) -> Text {
 }
 
 fn open(store: Store, name: Name) -> Text {
-  store.change((edit job) => job.open_section(name))
+  store.open_section(name)
   "Opened {name}.\n"
 }
 

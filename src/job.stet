@@ -21,7 +21,8 @@ pub type Job {
   pub readonly prices: Prices = Prices {},
   pub readonly sections: Map<Name, Section> = Map(),
   pub readonly sealed_total: Cents? = none,
-  last_session: Int = 0,  // Numbers aren't reused, so a dropped section's work can't come back.
+  // Numbers aren't reused, so a dropped section's work can't come back.
+  pub readonly last_session: Int = 0,
 }
   // Nothing in a sealed job ever changes.
   claim every method {
@@ -119,23 +120,25 @@ pub fn Job.section(self, name: Name) -> read Section {
   @sections.get(name) else fail Refusal.no_section(name)
 }
 
-pub fn Job.open_section(edit self, name: Name) {
+pub fn Job.open_section(edit self, name: Name, session: Int) {
+  proved require session > @last_session
   claim succeeds == ((old @sealed_total) is none and not (old @sections).has(name))
   claim if fails { identical(self, old self) }
   claim @keeps_all_but(name, old self)
 
-  // It starts with nothing accepted, and with a session that no section has ever had.
+  // It starts with nothing accepted, and with a session that none of this job's sections has had.
   claim if succeeds {
     @sections.get(name) is some(opened)
       and opened.accepted is none
+      and opened.session == session
       and opened.session > old @last_session
   }
 
   @check_unsealed()
   if @sections.has(name) { fail Refusal.section_exists(name) }
 
-  @last_session += 1
-  @sections[name] = Section { session: @last_session }
+  @last_session = session
+  @sections[name] = Section { session }
 }
 
 pub fn Job.drop_section(edit self, name: Name) {

@@ -19,12 +19,17 @@ claim never uses files except [
   Store.open_lock,
   Store.save_job,
   Store.save_session,
+  Store.start_session,
   store.try_lock_session,
   Store.lock,
 ]
 
 // Once a command has read that the bid is sealed, it saves neither the job nor a session.
 claim before Store.save_job(_, _) {
+  Store.lock returned _ and last Store.load returned job and job.sealed_total is none
+}
+
+claim before Store.start_session(_, _) {
   Store.lock returned _ and last Store.load returned job and job.sealed_total is none
 }
 

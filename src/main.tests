@@ -453,6 +453,17 @@ test "a section that's dropped and opened again starts empty" with scenarios {
   })
 }
 
+test "sections that are opened at once each get a session" with scenarios {
+  with_prices(() => {
+    other = each("open roof", "open walls", "line roof tiles --price 5")
+    check_concurrent("open roof", other, reads: ["summary", "show roof"], busy: ["locked"])
+  })
+}
+
+test "whatever fails, a section is opened empty or not at all" with scenarios {
+  with_bid(() => check_all_or_nothing("open roof", reads: ["summary", "show roof"]))
+}
+
 test "a job that's started over has none of the last job's lines" with scenarios {
   with_bid(() => {
     main_host().run_function(() => io.rename("job.json", "last-week.json"))

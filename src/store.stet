@@ -43,7 +43,7 @@ Session is Json { is_saved = true }
 const job_file = "job.json"
 const session_locks_file = "sessions.lock"
 
-fn session_file(section: Section) -> Text { "session-{section.session}.json" }
+fn session_file(session: Int) -> Text { "session-{session}.json" }
 
 // Colleagues can write to the folder, so a link in it mustn't lead to this user's other files.
 fn Store.path(self, name: Str) -> Path {
@@ -156,18 +156,48 @@ pub fn Store.change<T: Owned, E>(self, change: fn(edit Job) -> T fails E) -> T {
   outcome
 }
 
+// The job's own count isn't enough, since the folder keeps its sessions when job.json is started
+// over or restored from a backup.
+fn Store.unused_session(self, job: Job) -> Int {
+  claim if succeeds { result > job.last_session }
+
+  var session = job.last_session + 1
+  while io.exists(@path(session_file(session))) { session += 1 }
+  session
+}
+
+// Fails if the session already has a file.
+fn Store.start_session(self, session: Int) {
+  @save_new(session_file(session), json.encode(Session { sheet: Sheet.new() }))
+}
+
+// The session's file is made first, so that the folder shows its number as taken.
+pub fn Store.open_section(self, name: Name) {
+  claim before Store.save_job(_, saved) {
+    saved.sections.get(name) is some(opened)
+      and Store.start_session(session: opened.session) returned _
+  }
+
+  @change((edit job) => {
+    session = @unused_session(job)
+    job.open_section(name, session)
+    @start_session(session)
+  })
+}
+
+// A section that an older version opened has no file until it's first edited.
 pub fn Store.load_session(self, section: Section) -> Sheet {
-  contents = io.read(@path(session_file(section))) catch io.Error { reason: :missing, .. } {
+  contents = io.read(@path(session_file(section.session))) catch io.Error { reason: :missing, .. } {
     return section.baseline()
   }
 
-  decode<Session>(session_file(section), contents).sheet
+  decode<Session>(session_file(section.session), contents).sheet
 }
 
 fn Store.save_session(self, section: Section, sheet: Sheet) {
   claim if succeeds { folder.save returned _ }
 
-  folder.save(@folder, session_file(section), json.encode(Session { sheet }), :writable)
+  folder.save(@folder, session_file(section.session), json.encode(Session { sheet }), :writable)
 }
 
 spec fn is_found_unchanged(section: Section, accepted: Sheet) -> Bool {
