@@ -143,6 +143,24 @@ test "mistakes in a session are refused" with scenarios {
   })
 }
 
+test "an option that's given twice is refused, since one of its values would be lost"
+    with scenarios {
+  with_session(() => {
+    (command, option) = each(
+      ("line concrete forms --times 2 --times 1.05 --price 100", "--times"),
+      ("line concrete forms --quantity length --quantity slab --price 3", "--quantity"),
+      ("line concrete forms --rate plywood --rate ready-mix", "--rate"),
+      ("line concrete forms --cheapest mesh --cheapest rebar", "--cheapest"),
+      ("line concrete forms --price 100 --price 20", "--price"),
+      ("look concrete cheapest rebar --within 3 --within 9", "--within"),
+      ("quote rebar birch 1 --lead 30 --lead 3", "--lead"),
+    )
+    before = bidday("show concrete") + bidday("prices")
+    expect run_command(command) == complaint(2, "{option} was given twice (see --help)")
+    expect bidday("show concrete") + bidday("prices") == before
+  })
+}
+
 test "two edits of one session are both kept" with scenarios {
   with_session(() => {
     second = each("line concrete mesh --price 5", "remove concrete pump", "rate ready-mix 150")
