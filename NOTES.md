@@ -40,6 +40,7 @@
   price on the new quantity.
 - Prices and quantities have up to four decimal places and are below a billion, and `--times` is
   below a hundred million. Each line is rounded once, and half a cent goes up.
+- An option that's given twice is refused, so a line has one `--times` and at most one `--quantity`.
 - Names ignore case, extra spaces and invisible characters, and are shown in lower case.
 - A seal is final, and freezes the prices too. It doesn't wait for an edit that's under way: that
   section counts as being revised, even if the edit turns out to change nothing. An edit that starts

@@ -58,7 +58,7 @@ fn finish(exit_code: u8, text: Str) -> u8 {
 }
 
 fn main() -> u8 {
-  options = cli.read<Options>("bidday") catch e { return cli.report(e) }
+  options = cli.read<Options>("bidday", reject_repeats: true) catch e { return cli.report(e) }
   folder = options.job?.path() else settings.path("BIDDAY_JOB") else "."
   text = commands.run(Store { folder, wait: options.wait }, options.command) catch e {
     return match e {
