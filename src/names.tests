@@ -18,3 +18,7 @@ test "spacing and invisible characters don't count" {
     == Name { key: "ready mix" }
   expect Name.read("\u{200b}") is none
 }
+
+test "a mark of direction, as a web page leaves in pasted text, doesn't count" {
+  expect Name.read(each("\u{200e}rebar", "\u{202a}rebar\u{202c}")) == Name { key: "rebar" }
+}
