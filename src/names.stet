@@ -15,12 +15,12 @@ pub Name is FromText {
   misfit = "must be a name, on one line"
 
   fn read(text: Str) -> Name? {
-    if text.char_list().any(char => char.is_unsafe_to_print()) { return none }
-
     // Text that's pasted from a supplier's page often has odd spaces, or invisible characters.
     var visible = ""
     for char in text.chars {
-      if not unicode.is_default_ignorable(char) { visible.push_char(char) }
+      if unicode.is_default_ignorable(char) { continue }
+      if char.is_unsafe_to_print() { return none }
+      visible.push_char(char)
     }
 
     key = unicode.name_key(unicode.words(visible).join(" "))
