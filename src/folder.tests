@@ -13,6 +13,7 @@ fn with_folder(mode: Int, scene: fn()) {
       io.make_folders("job")
       file_details.chown("job", none, team)
       file_details.chmod("job", mode)
+      io.sync("job")  // Or a simulated power cut could undo those two.
     })
 
     main_host().edit_disk((edit disk) => disk.default_umask = 0o077)
