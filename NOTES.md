@@ -10,6 +10,15 @@
 - **Is a section current while its session has work that wasn't accepted?** Here that stops the
   seal, since the bid would leave the work out. So does a section that was never accepted.
 - **Can a line be a credit?** Here it can't: no number is negative.
+- **Should a deleted session file stop the seal?** Here it doesn't. The section goes back to what
+  was last accepted, with no warning, and the bid can be sealed without the lines that were lost.
+  Calling it damage would catch that, but job.json would no longer be a whole backup by itself.
+- **Can a supplier offer both a quick price and a slow one?** Here it can't. If an import has both,
+  the later row replaces the earlier with no warning. The import could be refused instead.
+- **Should a quote for a material that nobody has named before get a warning?** Here it doesn't. So
+  a cheaper quote for a misspelled name, or one with a dash in place of a hyphen, is no conflict.
+- **What does a change cost on a line that's still unpriced?** Here it's shown as 0.00, above a
+  total that's "unknown". Its own cost could be shown as unknown too.
 
 ## Rules that must always hold
 
@@ -30,7 +39,8 @@
 - A session's first reading of something stands until `refresh`, even for lines that are added later.
 - Readings are compared by value, so a rate that moves and comes back isn't a change.
 - A reading that found nothing is recorded too, and goes stale when something appears.
-- A reading stays on record after its line is removed, until `forget`. `prices` records nothing.
+- A reading stays on record after its line is removed, until `forget`. `prices` records nothing, so
+  a figure that's copied from it into `--price` never goes stale.
 - A section with no lines, or with a line whose reading found nothing, isn't accepted.
 - A returned submission changes nothing, so the section's earlier accepted version stays in the bid.
 - A supplier has one quote for each material, and a new one replaces it, lead time and all. A search
@@ -49,9 +59,12 @@
 - A command that can't get the lock gives up after `--wait`, and changes nothing.
 - New files have the folder's group and are as open as the folder is, whatever the user's umask. A
   user who isn't in that group can't give files to it, so theirs keep their own group. A file that's
-  already there keeps its group and mode.
+  already there keeps its group and mode, so in a folder of mode 770 that user can't save it.
 - `init` refuses a sticky folder that others can write to, such as one of mode 3770, since nobody
   could save a colleague's file there. If a job is already in one, a save that's denied says why.
 - Links that lead out of the folder aren't followed.
 - A new section starts empty, even if job.json was started over or restored from a backup. Session
   files that a dropped section or an earlier job left behind stay in the folder, untouched.
+- Sessions are matched to sections by number, so a job.json that's copied in from another folder
+  takes up this folder's sessions. Copy the whole folder instead.
+- The lock files are never stale. Removing one while it's held lets two commands save at once.
