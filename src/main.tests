@@ -463,6 +463,76 @@ test "abandoned work can be discarded or dropped, to let the bid be sealed" with
   })
 }
 
+fn remove_file(file: Str) { main_host().run_function(() => io.remove("./{file}")) }
+
+// Concrete has been accepted at 900.00. There's no session file yet.
+const pump_job = `{"prices":{"rates":{"plywood":38.0000},"quantities":{},`
+  + `"quotes":{"ready-mix":{"acme":{"price":150.0000}}}},`
+  + `"sections":{"concrete":{"session":1,"accepted":`
+  + `{"lines":{"pump":{"times":1.0000,"price":{"fixed":900.0000}}},"readings":[]}}},`
+  + `"last_session":1}`
+
+fn with_job(saved: Str, scene: fn()) {
+  scenarios.run(main, autostart: false, () => {
+    write_file("job.json", saved)
+    scene()
+  })
+}
+
+const discard_advice = "discard takes the section back to what was last accepted"
+
+test "a bid isn't sealed without the work in a session that was deleted" with scenarios {
+  with_job(pump_job, () => {
+    _ = bidday("discard concrete")
+    _ = bidday("line concrete crane --price 5000")
+    remove_file("session-1.json")
+    for command in ["seal 900", "summary", "watch"] {
+      expect run_command(command) == complaint(
+        3,
+        "session-1.json is missing, so the work on concrete can't be read: {discard_advice}",
+      )
+    }
+
+    expect read_file("job.json") == pump_job and read_file("session-1.json") is none
+    expect bidday("discard concrete")
+      == "Discarded the work on concrete that hadn't been accepted.\n"
+    expect bidday("seal 900") == "Sealed at 900.00.\n"
+  })
+}
+
+test "a damaged session is reported with its section, and the way out" with scenarios {
+  with_job(pump_job, () => {
+    write_file("session-1.json", "\{\n")
+    outcome = run_command("summary")
+    expect outcome.exit_code == 3 and outcome.stdout == ""
+    expect outcome.stderr.starts_with(
+      "bidday: session-1.json is damaged, so the work on concrete can't be read: {discard_advice} ("
+    )
+  })
+}
+
+test "a section that was never accepted doesn't start over when its session is deleted"
+    with scenarios {
+  with_session(() => {
+    remove_file("session-1.json")
+    outcome = run_command("line concrete crane --price 5000")
+    expect outcome.exit_code == 3 and outcome.stderr.contains("concrete")
+    _ = bidday("discard concrete")
+    expect bidday("show concrete") == "Total    0.00\n"
+  })
+}
+
+test "a sealed bid needs no sessions" with scenarios {
+  with_job(pump_job.replace(`"last_session"`, `"sealed_total":"90000","last_session"`), () => {
+    if each<Str?>(none, "\{\n", `{"sheet":{}}`) is some(contents) {
+      write_file("session-1.json", contents)
+    }
+
+    expect bidday("show concrete") == "pump   900.00  900.00\nTotal          900.00\n"
+    expect bidday("summary").ends_with("Sealed at 900.00.\n")
+  })
+}
+
 test "a section that's dropped and opened again starts empty" with scenarios {
   with_bid(() => {
     _ = bidday("drop doors")
