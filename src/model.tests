@@ -1,7 +1,8 @@
 // Plays generated bid days through the real main, beside a plain model of the spec that shares no
 // code with it. Prices are whole dollars, and are few, so that ties and returns are common.
+import io
 import random { Rng }
-import server/scenarios { CommandResult, run_command }
+import server/scenarios { CommandResult, main_host, read_file, run_command, write_file }
 import ./main as program
 
 type Material = sand | lime
@@ -39,7 +40,14 @@ type Action =
   | discard
   | drop
 
-type Step = buy(News) | import(List<News>) | open(Trade) | work(Trade, Action)
+type Loss = deleted | emptied | cut_short
+
+type Step =
+  | buy(News)
+  | import(List<News>)
+  | open(Trade)
+  | work(Trade, Action)
+  | lose(Trade, Loss, attempt: Action)
 
 data Offer { material: Material, supplier: Supplier, price: Int, lead: Lead? }
 data Seen { value: Int?, supplier: Supplier? = none }
@@ -53,6 +61,7 @@ data Model {
   offers: List<Offer> = [],
   sessions: Map<Trade, Work> = Map(),
   accepted: Map<Trade, Work> = Map(),
+  openings: List<Trade> = [],  // in the order of their session files
 }
 
 // Everything that a fresh look could rightly find.
@@ -331,6 +340,46 @@ fn Model.act(edit self, trade: Trade, action: Action) {
   }
 }
 
+fn Model.session_file(self, trade: Trade) -> Text {
+  at = @openings.find_last_where(opened => opened == trade) else panic("it was opened")
+  "session-{at + 1}.json"
+}
+
+fn Loss.befall(self, file: Str) {
+  match self {
+    :deleted => main_host().run_function(() => io.remove("./{file}"))
+    :emptied => write_file(file, "")
+    :cut_short => write_file(file, `{"sheet":{"lines":{`)
+  }
+}
+
+fn expect_lost(command: Str, trade: Trade) {
+  outcome = run_command(command)
+  expect outcome.exit_code == 3 and outcome.stdout == ""
+  expect outcome.stderr.contains(trade.name) and outcome.stderr.contains("discard")
+}
+
+// Once a session is lost, nothing that needs it works until it's discarded or dropped.
+fn Model.lose(edit self, trade: Trade, loss: Loss, attempt: Action) {
+  if not @sessions.has(trade) { return }
+
+  file = @session_file(trade)
+  loss.befall(file)
+  saved = (read_file("job.json"), read_file(file))
+  if attempt is not :discard | :drop { expect_lost(attempt.command(trade), trade) }
+  expect_lost("show {trade.name}", trade)
+  seal = "seal {dollars(@total())}"
+  if @accepted.has(trade) {
+    for command in ["summary", seal] { expect_lost(command, trade) }
+  } else {
+    @check_summary()
+    expect run_command(seal).exit_code == 1
+  }
+
+  expect (read_file("job.json"), read_file(file)) == saved
+  @act(trade, if attempt is :drop { :drop } else { :discard })
+}
+
 fn Model.play(edit self, step: Step) {
   match step {
     :buy(news) => expect run_command(news.command()).exit_code == if @hear(news) { 0 } else { 1 }
@@ -339,8 +388,10 @@ fn Model.play(edit self, step: Step) {
     :open(trade) => {
       _ = succeed("open {trade.name}")
       @sessions[trade] = Work {}
+      @openings.push(trade)
     }
     :work(trade, action) => @act(trade, action)
+    :lose(trade, loss, attempt) => @lose(trade, loss, attempt)
   }
 }
 
@@ -414,6 +465,18 @@ fn Model.check_summary(self) {
 fn Model.check_seal(self) {
   expect run_command("seal {dollars(@total() + 1)}").exit_code == 1
   expect run_command("seal {dollars(@total())}").exit_code == if @is_ready() { 0 } else { 1 }
+  if not @is_ready() { return }
+
+  // A sealed bid needs no sessions.
+  summary = succeed("summary")
+  for loss in Loss.all {
+    for trade, work in @accepted {
+      loss.befall(@session_file(trade))
+      @check_session(trade, work)
+    }
+
+    expect succeed("summary") == summary
+  }
 }
 
 // Both sections start out accepted, so that even a short day can make one stale.
@@ -464,7 +527,15 @@ fn draw_step(edit rng: Rng) -> Step {
   topic = pick<Topic>(edit rng, [:rate(material), :area, :cheapest(material, lead)])
   price = pick<Price>(edit rng, [:fixed(2), :rate(material), :cheapest(material, lead)])
   item = Item { times: pick(edit rng, Times.all), by_area: rng.chance(0.7), price }
-  match rng.below(100) {
+  attempt = pick<Action>(edit rng, [
+    :look(topic),
+    :line(label, item),
+    :remove(label),
+    :forget(topic),
+    :refresh,
+    :submit,
+  ])
+  match rng.below(104) {
     0..=24 => :buy(draw_news(edit rng))
     25..=31 => :import([draw_news(edit rng), draw_news(edit rng), draw_news(edit rng)])
     32..=36 => :open(trade)
@@ -475,7 +546,8 @@ fn draw_step(edit rng: Rng) -> Step {
     71..=81 => :work(trade, :refresh)
     82..=95 => :work(trade, :submit)
     96..=98 => :work(trade, :discard)
-    else => :work(trade, :drop)
+    99 => :work(trade, :drop)
+    else => :lose(trade, pick(edit rng, Loss.all), attempt)
   }
 }
 

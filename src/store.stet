@@ -187,6 +187,15 @@ pub fn Store.open_section(self, name: Name) {
 
 // A section that an older version opened has no file until it's first edited.
 pub fn Store.load_session(self, section: Section) -> Sheet {
+  // Nothing stands in for a session: it's decoded from what a read of a file returned.
+  claim if succeeds {
+    any io.read(_, _) returned contents {
+      any decode<Session>(_, decoded) returned session {
+        decoded == contents and identical(result, session.sheet)
+      }
+    }
+  }
+
   contents = io.read(@path(session_file(section.session))) catch io.Error { reason: :missing, .. } {
     return section.baseline()
   }
