@@ -10,9 +10,6 @@
 - **Is a section current while its session has work that wasn't accepted?** Here that stops the
   seal, since the bid would leave the work out. So does a section that was never accepted.
 - **Can a line be a credit?** Here it can't: no number is negative.
-- **Should a deleted session file stop the seal?** Here it doesn't. The section goes back to what
-  was last accepted, with no warning, and the bid can be sealed without the lines that were lost.
-  Calling it damage would catch that, but job.json would no longer be a whole backup by itself.
 - **Can a supplier offer both a quick price and a slow one?** Here it can't. If an import has both,
   the later row replaces the earlier with no warning. The import could be refused instead.
 - **Should a quote for a material that nobody has named before get a warning?** Here it doesn't. So
@@ -31,11 +28,18 @@
 5. Once the bid is sealed, nothing in it changes.
 6. Nobody waits for me while I price, and what I was told was saved is never lost or half saved,
    whoever else is working and whatever crashes.
+7. The bid is never sealed while a section's session is missing or damaged.
 
 ## Other rules
 
 - A section has one session, which lasts through its submissions. Whoever edits the section shares
   it. There are no roles: anyone who can write to the folder can run any command.
+- A command that needs a missing or damaged session exits with 3, names the section and changes
+  nothing. `discard` takes the section back to what was last accepted, or to nothing, and `drop`
+  still works. A section that an older version opened, and nobody edited, may need that `discard`.
+- `summary`, `watch` and `seal` need the sessions of the accepted sections. One that was never
+  accepted is "not submitted" whatever has become of its session, and that stops the seal.
+- A sealed bid needs no sessions: `summary` and `show` print what was accepted.
 - A session's first reading of something stands until `refresh`, even for lines that are added later.
 - Readings are compared by value, so a rate that moves and comes back isn't a change.
 - A reading that found nothing is recorded too, and goes stale when something appears.

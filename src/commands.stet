@@ -42,7 +42,7 @@ fn submit(store: Store, name: Name) -> Text {
   // What's judged is the section's own session, and what's saved is the job that accepted it.
   claim before Job.submit(job, submitted, sheet) {
     submitted == name
-      and last Store.load_session(_, section) returned loaded
+      and last Store.load_session(_, _, section) returned loaded
       and identical(loaded, sheet)
       and identical(job.sections.get(name), some(section))
   }
@@ -54,7 +54,7 @@ fn submit(store: Store, name: Name) -> Text {
   }
 
   total = store.change((edit job) => {
-    sheet = store.load_session(job.section(name))
+    sheet = store.load_session(name, job.section(name))
     job.submit(name, sheet)
     sheet.total()
   })

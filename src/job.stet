@@ -68,7 +68,7 @@ pub Refusal is Shown {
 // A submission that came back, because something that it consulted has changed.
 pub data Returned { section: Name, review: Review }
 
-// What a session starts from, and goes back to if it's discarded.
+// What a session goes back to if it's discarded.
 pub fn Section.baseline(self) -> Sheet {
   claim if @accepted is some(sheet) {
     identical(result, sheet)

@@ -45,11 +45,12 @@ pub fn refresh(store: Store, name: Name) -> Text {
   })
 }
 
+// A sealed bid needs no sessions, so its sections are shown as they were accepted.
 pub fn show(store: Store, name: Name, as_accepted: Bool) -> Text {
   job = store.load()
   section = job.section(name)
-  if not as_accepted {
-    return reports.worksheet(store.load_session(section), job.prices)
+  if not as_accepted and job.sealed_total is none {
+    return reports.worksheet(store.load_session(name, section), job.prices)
   }
 
   reports.worksheet(section.accepted else fail Refusal.never_accepted(name), job.prices)

@@ -22,7 +22,9 @@ pub type Trouble =
   | job_exists
   | busy
   | session_busy(Name)
-  | damaged(file: Text, reason: Text)
+  | job_damaged(reason: Text)
+  | session_missing(Name, file: Text)
+  | session_damaged(Name, file: Text, reason: Text)
 
 pub Trouble is Shown {
   fn text(self) -> Text {
@@ -31,9 +33,16 @@ pub Trouble is Shown {
       :job_exists => "this folder already has a job"
       :busy => "another command still has the folder locked, so nothing was changed"
       :session_busy(name) => "{name} is still busy with another command, so nothing was changed"
-      :damaged(file, reason) => "{file} is damaged: {reason}"
+      :job_damaged(reason) => "{job_file} is damaged: {reason}"
+      :session_missing(name, file) => "{file} is missing, so {lost_work_text(name)}"
+      :session_damaged(name, file, reason) =>
+        "{file} is damaged, so {lost_work_text(name)} ({reason})"
     }
   }
+}
+
+fn lost_work_text(name: Name) -> Text {
+  "the work on {name} can't be read: discard takes the section back to what was last accepted"
 }
 
 data Session { sheet: Sheet }
@@ -48,10 +57,6 @@ fn session_file(session: Int) -> Text { "session-{session}.json" }
 // Colleagues can write to the folder, so a link in it mustn't lead to this user's other files.
 fn Store.path(self, name: Str) -> Path {
   @folder.inside(name) else panic("our files have plain names")
-}
-
-fn decode<T: Json + Owned>(name: Str, contents: [u8]) -> T {
-  json.decode_saved<T>(contents) catch e { fail Trouble.damaged(name, "{e}") }
 }
 
 // Returns false if `attempt` hasn't succeeded by the end of the wait.
@@ -92,9 +97,9 @@ pub fn Store.load(self) -> Job {
     fail Trouble.no_job
   }
 
-  job = decode<Job>(job_file, contents)
+  job = json.decode_saved<Job>(contents) catch e { fail Trouble.job_damaged("{e}") }
   if not job.is_seal_intact() {
-    fail Trouble.damaged(job_file, "it has changed since it was sealed")
+    fail Trouble.job_damaged("it has changed since it was sealed")
   }
 
   job
@@ -185,22 +190,28 @@ pub fn Store.open_section(self, name: Name) {
   })
 }
 
-// A section that an older version opened has no file until it's first edited.
-pub fn Store.load_session(self, section: Section) -> Sheet {
+// A section that an older version opened may never have had a file, but that can't be told from
+// one whose work was deleted.
+pub fn Store.load_session(self, name: Name, section: Section) -> Sheet {
   // Nothing stands in for a session: it's decoded from what a read of a file returned.
   claim if succeeds {
     any io.read(_, _) returned contents {
-      any decode<Session>(_, decoded) returned session {
+      any json.decode_saved<Session>(decoded) returned session {
         decoded == contents and identical(result, session.sheet)
       }
     }
   }
 
-  contents = io.read(@path(session_file(section.session))) catch io.Error { reason: :missing, .. } {
-    return section.baseline()
+  file = session_file(section.session)
+  contents = io.read(@path(file)) catch io.Error { reason: :missing, .. } {
+    fail Trouble.session_missing(name, file)
   }
 
-  decode<Session>(session_file(section.session), contents).sheet
+  session = json.decode_saved<Session>(contents) catch e {
+    fail Trouble.session_damaged(name, file, "{e}")
+  }
+
+  session.sheet
 }
 
 fn Store.save_session(self, section: Section, sheet: Sheet) {
@@ -210,7 +221,7 @@ fn Store.save_session(self, section: Section, sheet: Sheet) {
 }
 
 spec fn is_found_unchanged(section: Section, accepted: Sheet) -> Bool {
-  any Store.load_session(_, asked) returned sheet {
+  any Store.load_session(_, _, asked) returned sheet {
     asked.session == section.session and sheet == accepted
   }
 }
@@ -232,7 +243,7 @@ pub fn Store.revised_sections(self, job: Job) -> Set<Name> {
 
   for name, section in job.sections {
     accepted = section.accepted else continue
-    if @load_session(section) != accepted { revised.add(name) }
+    if @load_session(name, section) != accepted { revised.add(name) }
   }
 
   revised
@@ -251,7 +262,7 @@ pub fn Store.change_session<T: Owned, E>(
   job = @load()
   job.check_unsealed()
   section = job.section(name)
-  var sheet = @load_session(section)
+  var sheet = @load_session(name, section)
   outcome = change(edit sheet, job.prices)
   @save_session(section, sheet)
   outcome
@@ -259,7 +270,7 @@ pub fn Store.change_session<T: Owned, E>(
 
 // This holds the folder's lock, so that a submission can't move the baseline meanwhile. It takes
 // that one second, so that no buyer waits behind an estimator. It doesn't decode the session, so it
-// also clears one that's damaged.
+// also replaces one that's missing or damaged.
 pub fn Store.discard_session(self, name: Name) {
   claim before Store.lock(_) { Store.lock_session(name: name) returned _ }
   claim before Store.load(_) { Store.lock returned _ }
