@@ -607,6 +607,25 @@ test "an import makes all of its changes or none" with scenarios {
   })
 }
 
+test "an import with two rows for one supplier's quote is refused, since one would be lost"
+    with scenarios {
+  with_job(pump_job, () => {
+    file = """
+      kind,name,value,supplier,lead
+      quote,rebar,1.00,acme,20
+      quote,rebar,1.10,birch,5
+      quote,Rebar,1.20,ACME,3
+
+      """
+    expect run_command("import -", input: file) == complaint(
+      2,
+      "nothing was imported: line 4 repeats line 2: "
+        + "give each rate, each quantity and each supplier's quote just one row",
+    )
+    expect read_file("job.json") == pump_job
+  })
+}
+
 test "a watcher sees each new summary at once, and stops at the seal" with scenarios {
   with_bid(() => {
     watcher = start_command("watch")
