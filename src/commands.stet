@@ -28,6 +28,12 @@ fn update_prices(store: Store, update: Update) -> Text {
 
 // The file is read before the lock is taken, since it may be a slow pipe.
 fn import_prices(store: Store, file: Path?) -> Text {
+  // Every row of the file is in force in the job that's saved.
+  claim before Store.save_job(_, saved) {
+    last price_file.parse returned updates
+      and every update in updates { saved.prices.has_in_force(update) }
+  }
+
   updates = price_file.parse(io.reader_or_stdin(file).read_all())
   store.change((edit job) => for update in updates { job.update(update) })
   "Saved {updates.size.with_noun("change", "changes")}.\n"

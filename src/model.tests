@@ -277,6 +277,15 @@ fn News.csv(self) -> Text {
   }
 }
 
+fn News.subject(self) -> Text {
+  match self {
+    :rate(material, _) => "rate {material.name}"
+    :area(_) => "area"
+    :quote(material, supplier, _, _) | :withdraw(material, supplier) =>
+      "{material.name} from {supplier.name}"
+  }
+}
+
 fn Model.import(edit self, batch: [News]) {
   var imported = copy self, file = "kind,name,value,supplier,lead\n", is_valid = true
   for news in batch {
@@ -284,7 +293,15 @@ fn Model.import(edit self, batch: [News]) {
     if not imported.hear(news) { is_valid = false }
   }
 
-  expect run_command("import -", input: file).exit_code == if is_valid { 0 } else { 1 }
+  outcome = run_command("import -", input: file)
+  for at, news in batch {
+    earlier = batch[..at].find_where(other => other.subject() == news.subject()) else continue
+    expect outcome.exit_code == 2 and outcome.stdout == ""
+    expect outcome.stderr.contains("line {at + 2} repeats line {earlier + 2}:")
+    return
+  }
+
+  expect outcome.exit_code == if is_valid { 0 } else { 1 }
   if is_valid { self = imported }
 }
 

@@ -164,6 +164,16 @@ pub spec fn Prices.follows(self, earlier: Prices, update: Update) -> Bool {
   rates_follow and quantities_follow and quotes_follow
 }
 
+// These prices have what the update gave, or lack the quote that it withdrew.
+pub spec fn Prices.has_in_force(self, update: Update) -> Bool {
+  match update {
+    :rate(material, price) => @rates.get(material) == price
+    :quantity(item, amount) => @quantities.get(item) == amount
+    :quote(material, supplier, quote) => @quote(material, supplier) == quote
+    :withdraw(material, supplier) => @quote(material, supplier) is none
+  }
+}
+
 pub fn Prices.apply(edit self, update: Update) {
   claim @follows(old self, update)
 
