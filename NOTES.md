@@ -10,8 +10,6 @@
 - **Is a section current while its session has work that wasn't accepted?** Here that stops the
   seal, since the bid would leave the work out. So does a section that was never accepted.
 - **Can a line be a credit?** Here it can't: no number is negative.
-- **Can a supplier offer both a quick price and a slow one?** Here it can't. If an import has both,
-  the later row replaces the earlier with no warning. The import could be refused instead.
 - **Should a quote for a material that nobody has named before get a warning?** Here it doesn't. So
   a cheaper quote for a misspelled name, or one with a dash in place of a hyphen, is no conflict.
 - **What does a change cost on a line that's still unpriced?** Here it's shown as 0.00, above a
@@ -29,6 +27,7 @@
 6. Nobody waits for me while I price, and what I was told was saved is never lost or half saved,
    whoever else is working and whatever crashes.
 7. The bid is never sealed while a section's session is missing or damaged.
+8. After a successful import, every row of the file is in force.
 
 ## Other rules
 
@@ -49,6 +48,9 @@
 - A returned submission changes nothing, so the section's earlier accepted version stays in the bid.
 - A supplier has one quote for each material, and a new one replaces it, lead time and all. A search
   with `--within` passes over quotes that state no lead time.
+- An import with two rows for one rate, one quantity, or one material and supplier is refused, even
+  if they agree, and whether they're quotes or withdrawals. It exits with 2, and gives the lines of
+  the first repeat and of the row that it repeats, counting the heading and any blank lines.
 - In a tie, a new search takes the first in the list of quotes, and a refresh keeps its supplier.
 - If a line's quantity and price have both changed, the quantity is costed at the old price, and the
   price on the new quantity.

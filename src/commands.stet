@@ -35,7 +35,14 @@ fn import_prices(store: Store, file: Path?) -> Text {
   }
 
   updates = price_file.parse(io.reader_or_stdin(file).read_all())
-  store.change((edit job) => for update in updates { job.update(update) })
+  store.change(
+    (edit job) => for at, update in updates {
+      invariant every done in 0..at { job.prices.has_in_force(updates[done]) }
+
+      job.update(update)
+    }
+  )
+
   "Saved {updates.size.with_noun("change", "changes")}.\n"
 }
 

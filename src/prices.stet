@@ -23,6 +23,17 @@ pub type Update =
   | quote(material: Name, supplier: Name, quote: Quote)
   | withdraw(material: Name, supplier: Name)
 
+// What an update sets or withdraws. Of two updates to one subject, only the later is in force.
+pub type Subject = rate(Name) | quantity(Name) | quote(material: Name, supplier: Name)
+
+pub fn Update.subject(self) -> Subject {
+  match self {
+    :rate(material, _) => :rate(material)
+    :quantity(item, _) => :quantity(item)
+    :quote(material, supplier, _) | :withdraw(material, supplier) => :quote(material, supplier)
+  }
+}
+
 pub data Prices is Json {
   rates: Map<Name, Figure> = Map(),
   quantities: Map<Name, Figure> = Map(),

@@ -20,11 +20,12 @@ def bidday(*arguments, stdin=None, exit_code=0):
     run = subprocess.run([os.environ["PROGRAM"], *arguments], input=stdin, text=True, capture_output=True)
     slowest[arguments[0]] = max(slowest.get(arguments[0], 0), time.monotonic() - start)
     assert run.returncode == exit_code, (arguments, run.returncode, run.stderr)
-    return run.stdout
+    return run.stdout + run.stderr
 
 
-def import_rows(rows):
-    bidday("import", "-", stdin="kind,name,value,supplier,lead\n" + "\n".join(rows))
+def import_rows(rows, exit_code=0):
+    file = "kind,name,value,supplier,lead\n" + "\n".join(rows)
+    return bidday("import", "-", stdin=file, exit_code=exit_code)
 
 
 def cents(material, price):
@@ -52,10 +53,10 @@ def write_session(section):
 
 
 bidday("init")
-import_rows(
-    [f"quantity,q{m},{m}.333,," for m in range(MATERIALS)]
-    + [f"quote,m{m},{7 + s}.1255,s{s},{s}" for m in range(MATERIALS) for s in range(SUPPLIERS)]
-)
+rows = [f"quantity,q{m},{m}.333,," for m in range(MATERIALS)]
+rows += [f"quote,m{m},{7 + s}.1255,s{s},{s}" for m in range(MATERIALS) for s in range(SUPPLIERS)]
+assert f"line {len(rows) + 2} repeats line {len(rows)}:" in import_rows(rows + [rows[-2]], exit_code=2)
+import_rows(rows)
 for section in range(SECTIONS):
     bidday("open", f"s{section}")
     write_session(section)
