@@ -626,6 +626,44 @@ test "an import with two rows for one supplier's quote is refused, since one wou
   })
 }
 
+test "a buyer is told of a name that's new, since it may be misspelled" with scenarios {
+  with_job(pump_job, () => {
+    file = """
+      kind,name,value,supplier,lead
+      quote,rebar,1.00,acme,20
+      rate,plywood,39,,
+      quote,ready-mix,149,birch,
+      rate,ready-mix,151,,
+      quote,Rebar,1.20,acme rush,3
+      quantity,slab,120,,
+
+      """
+    expect run_command("import -", input: file) == CommandResult {
+      exit_code: 0,
+      stdout: "Saved 6 changes.\nNew name: quote rebar\nNew name: rate ready-mix\n"
+        + "New name: quantity slab\n",
+    }
+
+    expect bidday("quote 'Ready Mix' cole 130")
+      == "Saved: quote ready mix 130.00 from cole\nNew name: quote ready mix\n"
+    expect bidday("rate plywod 39") == "Saved: rate plywod 39.00\nNew name: rate plywod\n"
+    expect bidday("quantity slabs 9") == "Saved: quantity slabs 9\nNew name: quantity slabs\n"
+  })
+}
+
+test "a material is new if it had no quote on offer just before the command" with scenarios {
+  with_prices(() => {
+    write_file(
+      "swap.csv",
+      "kind,name,value,supplier,lead\nwithdraw,rebar,,acme,\nquote,rebar,1,cole,\n",
+    )
+    expect bidday("import swap.csv") == "Saved 2 changes.\n"
+    _ = bidday("withdraw rebar cole")
+    expect bidday("quote rebar cole 1")
+      == "Saved: quote rebar 1.00 from cole\nNew name: quote rebar\n"
+  })
+}
+
 test "a watcher sees each new summary at once, and stops at the seal" with scenarios {
   with_bid(() => {
     watcher = start_command("watch")
