@@ -57,7 +57,7 @@ data Work { lines: Map<Label, Item> = Map(), seen: Map<Topic, Seen> = Map() }
 // A section is in the bid if it has a session.
 data Model {
   rates: Map<Material, Int> = Map(),
-  area: Int = 2,
+  area: Int? = none,
   offers: List<Offer> = [],
   sessions: Map<Trade, Work> = Map(),
   accepted: Map<Trade, Work> = Map(),
@@ -277,6 +277,30 @@ fn News.csv(self) -> Text {
   }
 }
 
+// The lines that warn of each name that has nothing on record yet.
+fn Model.warnings(self, batch: [News]) -> Text {
+  var lines = List<Text>()
+  for news in batch {
+    (words, topic) = match news {
+      :rate(material, _) => ("rate {material.name}", Topic.rate(material))
+      :area(_) => ("quantity area", Topic.area)
+      :quote(material, _, _, _) => ("quote {material.name}", Topic.cheapest(material, none))
+      :withdraw(_, _) => continue
+    }
+
+    if @right_answers(topic)[0].value is none { lines.push_unique("New name: {words}\n") }
+  }
+
+  lines.join("")
+}
+
+fn Model.buy(edit self, news: News) {
+  warnings = @warnings([news])
+  if not @hear(news) { return expect_refusal(news.command(), "no quote") }
+
+  expect succeed(news.command()).cut('\n').1 == warnings
+}
+
 fn News.subject(self) -> Text {
   match self {
     :rate(material, _) => "rate {material.name}"
@@ -301,8 +325,13 @@ fn Model.import(edit self, batch: [News]) {
     return
   }
 
-  expect outcome.exit_code == if is_valid { 0 } else { 1 }
-  if is_valid { self = imported }
+  if not is_valid {
+    expect outcome.exit_code == 1 and outcome.stdout == ""
+    return
+  }
+
+  expect outcome.exit_code == 0 and outcome.stdout.cut('\n').1 == @warnings(batch)
+  self = imported
 }
 
 fn Action.command(self, trade: Trade) -> Text {
@@ -399,7 +428,7 @@ fn Model.lose(edit self, trade: Trade, loss: Loss, attempt: Action) {
 
 fn Model.play(edit self, step: Step) {
   match step {
-    :buy(news) => expect run_command(news.command()).exit_code == if @hear(news) { 0 } else { 1 }
+    :buy(news) => @buy(news)
     :import(batch) => @import(batch)
     :open(trade) if @sessions.has(trade) => expect_refusal("open {trade.name}", "already")
     :open(trade) => {
@@ -413,7 +442,7 @@ fn Model.play(edit self, step: Step) {
 }
 
 fn Model.check_prices(self) {
-  var expected: List<Row> = [["quantity", "area", "{@area}"]]
+  var expected: List<Row> = [["quantity", "area", Seen { value: @area }.text(:area)]]
   for material, price in @rates { expected.push(["rate", material.name, "{price}.00"]) }
   for offer in @offers {
     lead = offer.lead.map(days => " in {days.with_noun("day", "days")}") else ""
