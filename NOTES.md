@@ -10,8 +10,6 @@
 - **Is a section current while its session has work that wasn't accepted?** Here that stops the
   seal, since the bid would leave the work out. So does a section that was never accepted.
 - **Can a line be a credit?** Here it can't: no number is negative.
-- **Should a quote for a material that nobody has named before get a warning?** Here it doesn't. So
-  a cheaper quote for a misspelled name, or one with a dash in place of a hyphen, is no conflict.
 - **What does a change cost on a line that's still unpriced?** Here it's shown as 0.00, above a
   total that's "unknown". Its own cost could be shown as unknown too.
 
@@ -58,6 +56,9 @@
   below a hundred million. Each line is rounded once, and half a cent goes up.
 - An option that's given twice is refused, so a line has one `--times` and at most one `--quantity`.
 - Names ignore case, extra spaces and invisible characters, and are shown in lower case.
+- After its usual output, `rate`, `quantity`, `quote` or `import` prints a `New name:` line for each
+  name that had no rate, no quantity or no quote on offer, respectively, just before the command.
+  An import gives each line once, in the file's order. Nothing guesses what was meant.
 - A seal is final, and freezes the prices too. It doesn't wait for an edit that's under way: that
   section counts as being revised, even if the edit turns out to change nothing. An edit that starts
   during a seal waits for it, and is refused if the bid was sealed.

@@ -22,8 +22,13 @@ fn update_prices(store: Store, update: Update) -> Text {
     last Store.load returned job and saved.prices.follows(job.prices, update)
   }
 
-  store.change((edit job) => job.update(update))
-  reports.updated(update)
+  new_names = store.change((edit job) => {
+    names = job.prices.new_names([update])
+    job.update(update)
+    names
+  })
+
+  reports.updated(update) + reports.new_names(new_names)
 }
 
 // The file is read before the lock is taken, since it may be a slow pipe.
@@ -35,15 +40,18 @@ fn import_prices(store: Store, file: Path?) -> Text {
   }
 
   updates = price_file.parse(io.reader_or_stdin(file).read_all())
-  store.change(
-    (edit job) => for at, update in updates {
+  new_names = store.change((edit job) => {
+    names = job.prices.new_names(updates)
+    for at, update in updates {
       invariant every done in 0..at { job.prices.has_in_force(updates[done]) }
 
       job.update(update)
     }
-  )
 
-  "Saved {updates.size.with_noun("change", "changes")}.\n"
+    names
+  })
+
+  "Saved {updates.size.with_noun("change", "changes")}.\n{reports.new_names(new_names)}"
 }
 
 fn open(store: Store, name: Name) -> Text {

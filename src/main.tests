@@ -597,7 +597,7 @@ test "an import makes all of its changes or none" with scenarios {
     expect bidday("prices") == before
 
     write_file("new.csv", good)
-    expect bidday("import new.csv") == "Saved 2 changes.\n"
+    expect bidday("import new.csv") == "Saved 2 changes.\nNew name: rate sand\n"
     expect bidday("prices") == """
       quantity  slab          120
       rate      ready-mix  142.50

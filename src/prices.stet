@@ -136,6 +136,28 @@ pub fn Prices.answer_again(self, question: Question, was: Answer) -> Answer {
   now
 }
 
+// A name that's being given its first rate, quantity or quote, and so may be misspelled.
+pub type NewName = rate(Name) | quantity(Name) | quote(Name)
+
+fn Prices.new_name(self, update: Update) -> NewName? {
+  match update {
+    :rate(material, _) if not @rates.has(material) => :rate(material)
+    :quantity(item, _) if not @quantities.has(item) => :quantity(item)
+    :quote(material, _, _) if not @is_quoted(material) => :quote(material)
+    else => none
+  }
+}
+
+// A material stays in `quotes` after its last quote is withdrawn.
+fn Prices.is_quoted(self, material: Name) -> Bool {
+  @quotes.get(material) is some(offers) and not offers.is_empty()
+}
+
+// Returns the names that these prices lack, in the order in which the updates first give them.
+pub fn Prices.new_names(self, updates: [Update]) -> Set<NewName> {
+  Set.of(updates.filter_map(update => @new_name(update)))
+}
+
 // Whether an update is to the rate, the quantity or the quotes that a question is about.
 pub spec fn Update.concerns(self, question: Question) -> Bool {
   match self {

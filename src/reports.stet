@@ -3,7 +3,7 @@ import unicode
 import ./job { Job }
 import ./money { amount_text, difference_text, price_text, quantity_text }
 import ./names { Name }
-import ./prices { Answer, Days, Prices, Question, Update }
+import ./prices { Answer, Days, NewName, Prices, Question, Update }
 import ./review { Change, Review, review }
 import ./sheet { Line, Sheet }
 
@@ -23,6 +23,18 @@ fn update_row(update: Update) -> List<Text> {
 }
 
 pub fn updated(update: Update) -> Text { "Saved: {update_row(update).join(" ")}\n" }
+
+fn new_name_text(new_name: NewName) -> Text {
+  match new_name {
+    :rate(material) => "rate {material}"
+    :quantity(item) => "quantity {item}"
+    :quote(material) => "quote {material}"
+  }
+}
+
+pub fn new_names(names: Set<NewName>) -> Text {
+  names.map(name => "New name: {new_name_text(name)}\n").join("")
+}
 
 pub fn price_list(prices: Prices) -> Text {
   var rows = List<List<Text>>()
