@@ -246,6 +246,45 @@ test "a line that waits for its quantity comes back when that's measured" with s
   })
 }
 
+test "a change has no known cost while its line still waits for something else" with scenarios {
+  job = `{"prices":{"rates":{"pump":450.0000,"ready-mix":150.0000},"quantities":{},"quotes":{}},`
+    + `"sections":{"concrete":{"session":1}},"last_session":1}`
+  session = `{"sheet":{"lines":{`
+    + `"pour":{"times":1.0000,"quantity":"slab","price":{"rate":"ready-mix"}},`
+    + `"pumping":{"times":2.0000,"price":{"rate":"pump"}}},`
+    + `"readings":[[{"quantity":"slab"},"nothing"],[{"rate":"ready-mix"},"nothing"],`
+    + `[{"rate":"pump"},{"figure":400.0000}]]}}`
+  with_job(job, () => {
+    write_file("session-1.json", session)
+    changes = """
+        Changed         Was         Now            Cost
+        rate ready-mix  none        150.00      unknown
+        rate pump       400.00      450.00      +100.00
+        Total           incomplete  incomplete  unknown
+
+      """
+    advice = "To take these up, refresh the section and submit it again.\n"
+    expect run_command("submit concrete")
+      == CommandResult { exit_code: 1, stdout: "Returned concrete.\n{changes}{advice}" }
+    expect bidday("refresh concrete")
+      == "Repriced concrete. It still has to be submitted.\n{changes}"
+  })
+}
+
+test "a quantity's cost is unknown if one of its lines has lost its price" with scenarios {
+  with_bid(() => {
+    _ = bidday("quantity slab 130")
+    _ = bidday("rate ready-mix 150")
+    _ = bidday("withdraw rebar acme")
+    expect bidday("summary").contains("""
+        quantity slab                 120             130           unknown
+        rate ready-mix                142.50          150.00      +1,023.75
+        cheapest rebar within 7 days  1.10 from acme  none         unpriced
+        Total                         30,075.00       incomplete    unknown
+      """)
+  })
+}
+
 test "an empty section isn't accepted" with scenarios {
   with_prices(() => {
     _ = bidday("open roof")
