@@ -187,13 +187,23 @@ fn Model.record(edit self, trade: Trade, topic: Topic) {
 fn Model.check_changes(self, work: Work, report: Str) -> Text {
   rows = rows_of(report)
   topics = @changed_topics(work)
-  var repriced = copy work
+  var refreshed = copy work, repriced = copy work
+  for topic in topics { refreshed.seen[topic] = @right_answers(topic)[0] }
   for topic in topics.sorted_by(topic => topic is not :area) {
     answers = @right_answers(topic)
     before = repriced.total()
     repriced.seen[topic] = answers[0]
     is_lost = answers[0].value is none and work.uses(topic)
-    cost = if is_lost { "unpriced" } else { signed(repriced.total() - before) }
+    is_waiting =
+      work.lines.any((_, item) => item.topics().has(topic) and refreshed.cents(item) is none)
+    cost = if is_lost {
+      "unpriced"
+    } else if is_waiting {
+      "unknown"
+    } else {
+      signed(repriced.total() - before)
+    }
+
     was = work.seen[topic].text(topic)
     expect answers.any(now => rows.has([topic.heading(), was, now.text(topic), cost]))
   }

@@ -2,7 +2,8 @@
 // proved. `Job.submit` is proved to go by the same test, `Sheet.is_current`.
 import ./money { Figure }
 import ./names { Name }
-import ./prices { Prices, Quote, Search, Update }
+import ./prices { Prices, Question, Quote, Search, Update }
+import ./review { review }
 import ./sheet { Sheet }
 
 pub fn what_was_not_consulted_never_matters(
@@ -91,4 +92,17 @@ pub fn a_quote_that_loses_is_no_conflict(
   sheet.consult(prices, :cheapest(search))
   prices.apply(:quote(search.material, supplier, quote))
   sheet.is_current(prices)
+}
+
+pub fn a_line_that_stays_unpriced_gives_no_figure(
+  sheet: Sheet,
+  prices: Prices,
+  label: Name,
+  question: Question,
+) -> Bool {
+  proved require sheet.lines.get(label) is some(line) and line.uses(question)
+  claim result
+
+  is_priced = sheet.lines[label].amount(sheet.refreshed(prices).readings) is not none
+  is_priced or review(sheet, prices).costs().get(question) is not some(:known(_))
 }

@@ -4,7 +4,7 @@ import ./job { Job }
 import ./money { amount_text, difference_text, price_text, quantity_text }
 import ./names { Name }
 import ./prices { Answer, Days, NewName, Prices, Question, Update }
-import ./review { Change, Review, review }
+import ./review { Cost, Review, review }
 import ./sheet { Line, Sheet }
 
 fn days_text(days: Days) -> Text { days.with_noun("day", "days") }
@@ -121,9 +121,12 @@ pub fn worksheet(sheet: Sheet, prices: Prices) -> Text {
   text
 }
 
-// A line that loses its price isn't a saving, so no figure is given for it.
-fn cost_text(change: Change, is_used: Bool) -> Text {
-  if is_used and change.now is :nothing { "unpriced" } else { difference_text(change.cost) }
+fn cost_text(cost: Cost) -> Text {
+  match cost {
+    :known(cents) => difference_text(cents)
+    :unknown => "unknown"
+    :unpriced => "unpriced"
+  }
 }
 
 fn total_cost_text(found: Review) -> Text {
@@ -135,14 +138,14 @@ fn total_cost_text(found: Review) -> Text {
 }
 
 pub fn changes(found: Review) -> Text {
-  used = found.before.questions_in_use()
+  costs = found.costs()
   var rows: List<List<Text>> = [["  Changed", "Was", "Now", "Cost"]]
   for question, change in found.changes {
     rows.push([
       "  {question_text(question)}",
       answer_text(question, change.was),
       answer_text(question, change.now),
-      cost_text(change, used.has(question)),
+      cost_text(costs[question]),
     ])
   }
 

@@ -3,8 +3,13 @@ import ./money { Cents, extend }
 import ./prices { Answer, Prices, Question }
 import ./sheet { Line, Readings, Sheet }
 
-// `cost` is what this change adds to the section's total.
-pub data Change { was: Answer, now: Answer, cost: Cents = 0 }
+// `cost` is what this change adds to the section's total, with an unpriced line counted as nothing.
+// That could mislead, so other modules get it only from `Review.costs`.
+pub type Change { pub was: Answer, pub now: Answer, cost: Cents = 0 }
+
+// What an estimator is told that a change costs. A line that loses its price isn't a saving, and
+// one that's still waiting for a price or a quantity isn't free.
+pub type Cost = known(Cents) | unknown | unpriced
 
 pub type Changes = Map<Question, Change>
 
@@ -115,4 +120,29 @@ pub fn review(sheet: Sheet, prices: Prices) -> Review {
   }
 
   Review { changes, before: sheet, after }
+}
+
+pub fn Review.costs(self) -> Map<Question, Cost> {
+  claim every question, _ in result { @changes.has(question) }
+
+  // A change has a figure just when every line that uses it would be priced after a refresh.
+  claim every question, change in @changes {
+    result.get(question)
+      == if not @after.has_unpriced_user(question) {
+        Cost.known(change.cost)
+      } else if change.now is :nothing {
+        Cost.unpriced
+      } else {
+        Cost.unknown
+      }
+  }
+
+  used = @before.questions_in_use()
+  var costs = Map<Question, Cost>()
+  for question, change in @changes {
+    is_lost = used.has(question) and change.now is :nothing
+    costs[question] = if is_lost { :unpriced } else { :known(change.cost) }
+  }
+
+  costs
 }

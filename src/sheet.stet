@@ -176,6 +176,13 @@ pub fn Sheet.forget(edit self, question: Question) {
   @readings.retain((other, _) => other != question)
 }
 
+// Some line that uses this reading is unpriced.
+pub spec fn Sheet.has_unpriced_user(self, question: Question) -> Bool {
+  any _, line in @lines {
+    line.uses(question) and line.comes_to(@readings, @readings) is none
+  }
+}
+
 pub fn Sheet.questions_in_use(self) -> Set<Question> {
   var used = Set<Question>()
   for _, line in @lines {
