@@ -10,8 +10,6 @@
 - **Is a section current while its session has work that wasn't accepted?** Here that stops the
   seal, since the bid would leave the work out. So does a section that was never accepted.
 - **Can a line be a credit?** Here it can't: no number is negative.
-- **What does a change cost on a line that's still unpriced?** Here it's shown as 0.00, above a
-  total that's "unknown". Its own cost could be shown as unknown too.
 
 ## Rules that must always hold
 
@@ -19,13 +17,14 @@
    answer that I saw. A cheaper quote that turned up since counts as a change.
 2. A change to something that I never consulted never sends my section back.
 3. When my section comes back, I'm told every change, and their costs add up to the difference in
-   my total.
+   my total. While a line is unpriced, that difference is unknown.
 4. The bid is sealed only when every section is current, and its total is their sum, to the cent.
 5. Once the bid is sealed, nothing in it changes.
 6. Nobody waits for me while I price, and what I was told was saved is never lost or half saved,
    whoever else is working and whatever crashes.
 7. The bid is never sealed while a section's session is missing or damaged.
 8. After a successful import, every row of the file is in force.
+9. A change is never given a figure for its cost while a line that uses it would stay unpriced.
 
 ## Other rules
 
@@ -52,6 +51,8 @@
 - In a tie, a new search takes the first in the list of quotes, and a refresh keeps its supplier.
 - If a line's quantity and price have both changed, the quantity is costed at the old price, and the
   price on the new quantity.
+- A change's cost is `unpriced` if a line uses the reading and it now finds nothing. Otherwise it's
+  `unknown` if any line that uses the reading would be unpriced after a refresh.
 - Prices and quantities have up to four decimal places and are below a billion, and `--times` is
   below a hundred million. Each line is rounded once, and half a cent goes up.
 - An option that's given twice is refused, so a line has one `--times` and at most one `--quantity`.

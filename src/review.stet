@@ -137,11 +137,16 @@ pub fn Review.costs(self) -> Map<Question, Cost> {
       }
   }
 
-  used = @before.questions_in_use()
+  unsettled = @after.questions_of_unpriced_lines()
   var costs = Map<Question, Cost>()
   for question, change in @changes {
-    is_lost = used.has(question) and change.now is :nothing
-    costs[question] = if is_lost { :unpriced } else { :known(change.cost) }
+    costs[question] = if not unsettled.has(question) {
+      :known(change.cost)
+    } else if change.now is :nothing {
+      :unpriced
+    } else {
+      :unknown
+    }
   }
 
   costs

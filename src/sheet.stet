@@ -183,9 +183,12 @@ pub spec fn Sheet.has_unpriced_user(self, question: Question) -> Bool {
   }
 }
 
-pub fn Sheet.questions_in_use(self) -> Set<Question> {
+pub fn Sheet.questions_of_unpriced_lines(self) -> Set<Question> {
+  claim every question: Question { result.has(question) == @has_unpriced_user(question) }
+
   var used = Set<Question>()
   for _, line in @lines {
+    if line.amount(@readings) is not none { continue }
     if line.quantity_question() is some(question) { used.add(question) }
     if line.price_question() is some(question) { used.add(question) }
   }
