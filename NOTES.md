@@ -2,14 +2,9 @@
 
 ## Open questions
 
-- **"Its total matches them to the cent":** is that a promise, or a test of a figure that somebody
-  states? It's both here. The total is always the sum of the sections, and whoever seals has to
-  state it, so a section that's resubmitted at the last moment can't change the bid unseen.
-- **Does a new quote that only ties the lowest price alter a search?** Here it doesn't. A search
-  stands while the quote that it found is still on offer at that price, and none is cheaper.
-- **Is a section current while its session has work that wasn't accepted?** Here that stops the
-  seal, since the bid would leave the work out. So does a section that was never accepted.
-- **Can a line be a credit?** Here it can't: no number is negative.
+- **Should `summary` report a lost session of a section that was never accepted?** Here it doesn't,
+  as it has no need of that session. The section is "not submitted", so `seal` is refused with 1,
+  and the loss is reported by the first command that shows, edits or submits the section.
 
 ## Rules that must always hold
 
@@ -33,8 +28,8 @@
 - A command that needs a missing or damaged session exits with 3, names the section and changes
   nothing. `discard` takes the section back to what was last accepted, or to nothing, and `drop`
   still works. A section that an older version opened, and nobody edited, may need that `discard`.
-- `summary`, `watch` and `seal` need the sessions of the accepted sections. One that was never
-  accepted is "not submitted" whatever has become of its session, and that stops the seal.
+- `summary`, `watch` and `seal` need the session of every accepted section, so a `watch` ends if one
+  is lost.
 - A sealed bid needs no sessions: `summary` and `show` print what was accepted.
 - A session's first reading of something stands until `refresh`, even for lines that are added later.
 - Readings are compared by value, so a rate that moves and comes back isn't a change.
@@ -48,11 +43,14 @@
 - An import with two rows for one rate, one quantity, or one material and supplier is refused, even
   if they agree, and whether they're quotes or withdrawals. It exits with 2, and gives the lines of
   the first repeat and of the row that it repeats, counting the heading and any blank lines.
+- A new quote that only ties the lowest price is no conflict. A search stands while the quote that
+  it found is still on offer at that price, and none is cheaper.
 - In a tie, a new search takes the first in the list of quotes, and a refresh keeps its supplier.
 - If a line's quantity and price have both changed, the quantity is costed at the old price, and the
   price on the new quantity.
 - A change's cost is `unpriced` if a line uses the reading and it now finds nothing. Otherwise it's
   `unknown` if any line that uses the reading would be unpriced after a refresh.
+- No line is negative, so none can be a credit.
 - Prices and quantities have up to four decimal places and are below a billion, and `--times` is
   below a hundred million. Each line is rounded once, and half a cent goes up.
 - An option that's given twice is refused, so a line has one `--times` and at most one `--quantity`.
@@ -60,6 +58,10 @@
 - After its usual output, `rate`, `quantity`, `quote` or `import` prints a `New name:` line for each
   name that had no rate, no quantity or no quote on offer, respectively, just before the command.
   An import gives each line once, in the file's order. Nothing guesses what was meant.
+- Whoever seals states the total, so a section that's resubmitted at the last moment can't change
+  the bid unseen.
+- Work that wasn't accepted stops the seal, since the bid would leave it out. So does a section that
+  was never accepted.
 - A seal is final, and freezes the prices too. It doesn't wait for an edit that's under way: that
   section counts as being revised, even if the edit turns out to change nothing. An edit that starts
   during a seal waits for it, and is refused if the bid was sealed.
@@ -74,5 +76,5 @@
 - A new section starts empty, even if job.json was started over or restored from a backup. Session
   files that a dropped section or an earlier job left behind stay in the folder, untouched.
 - Sessions are matched to sections by number, so a job.json that's copied in from another folder
-  takes up this folder's sessions. Copy the whole folder instead.
+  takes up this folder's sessions.
 - The lock files are never stale. Removing one while it's held lets two commands save at once.
