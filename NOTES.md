@@ -2,9 +2,7 @@
 
 ## Open questions
 
-- **Should `summary` report a lost session of a section that was never accepted?** Here it doesn't,
-  as it has no need of that session. The section is "not submitted", so `seal` is refused with 1,
-  and the loss is reported by the first command that shows, edits or submits the section.
+None.
 
 ## Rules that must always hold
 
@@ -13,13 +11,17 @@
 2. A change to something that I never consulted never sends my section back.
 3. When my section comes back, I'm told every change, and their costs add up to the difference in
    my total. While a line is unpriced, that difference is unknown.
-4. The bid is sealed only when every section is current, and its total is their sum, to the cent.
-5. Once the bid is sealed, nothing in it changes.
+4. The bid is sealed only when every section is current, and its total is their cost plus every
+   markup, to the cent.
+5. Once the bid is sealed, nothing in it changes, and that includes its markups.
 6. Nobody waits for me while I price, and what I was told was saved is never lost or half saved,
    whoever else is working and whatever crashes.
 7. The bid is never sealed while a section's session is missing or damaged.
 8. After a successful import, every row of the file is in force.
 9. A change is never given a figure for its cost while a line that uses it would stay unpriced.
+10. The prices that `bid` prints add up to the bid, to the cent, and each is within a cent of its
+    exact share.
+11. Changing a markup never makes a section stale or sends it back.
 
 ## Other rules
 
@@ -28,9 +30,10 @@
 - A command that needs a missing or damaged session exits with 3, names the section and changes
   nothing. `discard` takes the section back to what was last accepted, or to nothing, and `drop`
   still works. A section that an older version opened, and nobody edited, may need that `discard`.
-- `summary`, `watch` and `seal` need the session of every accepted section, so a `watch` ends if one
-  is lost.
-- A sealed bid needs no sessions: `summary` and `show` print what was accepted.
+- `summary`, `watch`, `bid` and `seal` need the session of every accepted section, so a `watch` ends
+  if one is lost. They don't read that of a section that was never accepted: it's "not submitted",
+  and its loss is reported by the first command that shows, edits or submits it.
+- A sealed bid needs no sessions: `summary`, `bid` and `show` print what was accepted.
 - A session's first reading of something stands until `refresh`, even for lines that are added later.
 - Readings are compared by value, so a rate that moves and comes back isn't a change.
 - A reading that found nothing is recorded too, and goes stale when something appears.
@@ -58,8 +61,26 @@
 - After its usual output, `rate`, `quantity`, `quote` or `import` prints a `New name:` line for each
   name that had no rate, no quantity or no quote on offer, respectively, just before the command.
   An import gives each line once, in the file's order. Nothing guesses what was meant.
-- Whoever seals states the total, so a section that's resubmitted at the last moment can't change
-  the bid unseen.
+- Markups are listed in the order first set, with the `--of-bid` ones last. One that's set again
+  keeps its turn, even if its kind changes. One that's removed and set again goes to the end.
+- Each markup is rounded once, and half a cent goes up. A percentage of a negative figure is 0.00.
+- A percentage is written as a rate is, and is 0 to 100. A lump sum is written as `seal`'s total is,
+  and is below a billion. Anything else exits with 2.
+- A markup that would take the `--of-bid` percentages over 50 in all is refused with 1. The one that
+  it replaces isn't counted.
+- `markup` prints a `New name:` line if it replaced none, and `unmark` is refused if there's none.
+- The bid is exact however large, so `seal` reads a total of any length. It has no sign.
+- The summary has a table of markups only if there are some. While a section is stale, that ends
+  with `If refreshed`: the bid with each section as it was accepted, but at current prices. It's
+  `unknown` if one of those lines would be unpriced.
+- A bid below zero isn't sealed. That's given as the reason only once every section is current.
+- A section's price is its share of the bid, by cost, or an equal share if the whole cost is 0.00.
+  Shares are rounded down, and the leftover cents go one each to the largest remainders, and in a
+  tie to the section listed first.
+- `bid` takes no lock and saves nothing. It's refused with 1, and the summary's reason, whenever the
+  summary says "Not ready".
+- Whoever seals states the bid, so a section that's resubmitted or a markup that's set at the last
+  moment can't change it unseen. The refusal of a wrong total gives the right one.
 - Work that wasn't accepted stops the seal, since the bid would leave it out. So does a section that
   was never accepted.
 - A seal is final, and freezes the prices too. It doesn't wait for an edit that's under way: that
