@@ -2,7 +2,7 @@
 import io
 import ./folder
 import ./job { Job }
-import ./money { Cents, amount_text }
+import ./money { BigCents, amount_text, big_amount_text }
 import ./names { Name }
 import ./options { Command }
 import ./price_file
@@ -98,9 +98,9 @@ fn summary(store: Store) -> Text {
   reports.summary(job, store.revised_sections(job))
 }
 
-fn seal(store: Store, total: Cents) -> Text {
+fn seal(store: Store, total: BigCents) -> Text {
   store.seal(total)
-  "Sealed at {amount_text(total)}.\n"
+  "Sealed at {big_amount_text(total)}.\n"
 }
 
 pub fn run(store: Store, command: Command) -> Text {

@@ -1,6 +1,8 @@
 // One job's shared state, and the rules for changing it.
+import big
 import json { Json }
-import ./money { Cents, amount_text }
+import system
+import ./money { BigCents, Cents, big_amount_text, widen }
 import ./names { Name }
 import ./prices { Prices, Update }
 import ./review { Review, review }
@@ -17,10 +19,23 @@ pub table Status | label: Str {
   current        | "current"
 }
 
+// It's saved as its digits. A bare BigCents would be too, but JSON refuses to read a very long one.
+pub data SealedTotal { cents: BigCents }
+
+pub SealedTotal is Shown, FromText {
+  is_number = true
+
+  fn text(self) -> Text { @cents.decimal() }
+
+  fn read(text: Str) -> SealedTotal? {
+    SealedTotal { cents: try big.Integer.parse_decimal(text, system.no_limit) }
+  }
+}
+
 pub type Job {
   pub readonly prices: Prices = Prices {},
   pub readonly sections: Map<Name, Section> = Map(),
-  pub readonly sealed_total: Cents? = none,
+  pub readonly sealed_total: SealedTotal? = none,
   // Numbers aren't reused, so a dropped section's work can't come back.
   pub readonly last_session: Int = 0,
 }
@@ -44,7 +59,7 @@ pub type Refusal =
   | unpriced(labels: List<Name>)
   | no_sections
   | not_current(section: Name, status: Status)
-  | wrong_total(stated: Cents, actual: Cents)
+  | wrong_total(stated: BigCents, actual: BigCents)
   | sealed
 
 pub Refusal is Shown {
@@ -59,7 +74,7 @@ pub Refusal is Shown {
       :no_sections => "the bid has no sections"
       :not_current(section, status) => "{section} is {status.label}"
       :wrong_total(stated, actual) =>
-        "the sections come to {amount_text(actual)}, not {amount_text(stated)}"
+        "the sections come to {big_amount_text(actual)}, not {big_amount_text(stated)}"
       :sealed => "the bid is sealed"
     }
   }
@@ -237,33 +252,33 @@ spec fn Job.sum_of_lines(self) -> Int {
   })
 }
 
-pub fn Job.seal(edit self, stated: Cents, revised: Set<Name>) {
+pub fn Job.seal(edit self, stated: BigCents, revised: Set<Name>) {
   claim succeeds
     == ((old @sealed_total) is none
       and not @sections.is_empty()
       and @is_all_current()
       and (every name, _ in @sections { not revised.has(name) })
-      and stated == @sum_of_lines())
-  claim @sealed_total == if succeeds { some(stated) } else { old @sealed_total }
+      and stated.value() == @sum_of_lines())
+  claim if succeeds { @sealed_total?.cents == stated } else { @sealed_total == old @sealed_total }
   claim identical(@sections, old @sections) and identical(@prices, old @prices)
 
   if @obstacle(revised) is some(refusal) { fail refusal }
 
-  total = @total()
+  total = widen(@total())
   if stated != total { fail Refusal.wrong_total(stated, total) }
 
-  @sealed_total = total
+  @sealed_total = SealedTotal { cents: total }
 }
 
 // Only an edit of the saved file can make this false.
 pub fn Job.is_seal_intact(self) -> Bool {
   claim result
     == if @sealed_total is some(total) {
-      total == @sum_of_lines() and @is_all_current()
+      total.cents.value() == @sum_of_lines() and @is_all_current()
     } else {
       true
     }
 
   total = @sealed_total else return true
-  total == @total() and @sections.all((name, _) => @status(name, Set()) is :current)
+  total.cents == widen(@total()) and @sections.all((name, _) => @status(name, Set()) is :current)
 }

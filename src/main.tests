@@ -572,6 +572,14 @@ test "a sealed bid needs no sessions" with scenarios {
   })
 }
 
+test "a total that was sealed as a 128-bit number is read as it was" with scenarios {
+  total = each(`"90000"`, "90000")
+  with_job(
+    pump_job.replace(`"last_session"`, `"sealed_total":` + "{total}," + `"last_session"`),
+    () => { expect bidday("summary").ends_with("Sealed at 900.00.\n") },
+  )
+}
+
 test "a section that's dropped and opened again starts empty" with scenarios {
   with_bid(() => {
     _ = bidday("drop doors")

@@ -1,4 +1,7 @@
-// The numbers in an estimate, and the one place where an amount is rounded.
+// The numbers in an estimate, and the one place where a line's amount is rounded.
+import big
+import system
+
 pub type FourPlaces = Decimal(4)
 
 // The limits keep the product of a line's three numbers inside an i128.
@@ -7,6 +10,11 @@ pub type Factor = FourPlaces where 0 <= it <= 99_999_999.9999
 
 // An amount of money, or a difference between two.
 pub type Cents = i128
+
+// The same, for a bid and its parts. Markups compound, so no fixed size would hold every bid.
+pub type BigCents = big.Integer
+
+pub fn widen(amount: Cents) -> BigCents { big.Integer.from_i128(amount) }
 
 // A product of three numbers has twelve places, of which an amount keeps two.
 const units_per_cent = 10_000_000_000
@@ -23,15 +31,21 @@ pub fn extend(times: Factor, quantity: Figure, price: Figure) -> Cents {
   (exact + units_per_cent / 2) / units_per_cent
 }
 
-pub fn amount_text(amount: Cents) -> Text {
-  sign = if amount < 0 { "-" } else { "" }
-  size = amount.abs()
-  "{sign}{size / 100}.{Int(size % 100).zero_pad(2)}".with_commas()
+pub fn big_amount_text(amount: BigCents) -> Text {
+  sign = if amount.negative { "-" } else { "" }
+  digits = amount.magnitude.decimal().pad_start(3, '0')
+  point = digits.size - 2
+  "{sign}{digits[..point]}.{digits[point..]}".with_commas()
 }
 
-pub fn difference_text(difference: Cents) -> Text {
-  if difference > 0 { "+{amount_text(difference)}" } else { amount_text(difference) }
+pub fn big_difference_text(difference: BigCents) -> Text {
+  plus = if difference.sign() > 0 { "+" } else { "" }
+  "{plus}{big_amount_text(difference)}"
 }
+
+pub fn amount_text(amount: Cents) -> Text { big_amount_text(widen(amount)) }
+
+pub fn difference_text(difference: Cents) -> Text { big_difference_text(widen(difference)) }
 
 pub fn quantity_text(quantity: Figure) -> Text {
   quantity.text().without_trailing_zeros().with_commas()
@@ -43,7 +57,7 @@ pub fn price_text(price: Figure) -> Text {
 }
 
 // Reads an amount as `amount_text` writes it, with or without its commas and cents.
-pub fn read_amount(text: Str) -> Cents? {
+pub fn read_amount(text: Str) -> BigCents? {
   plain = text.replace(",", "")
   if text != plain and text != plain.with_commas() { return none }
 
@@ -53,5 +67,5 @@ pub fn read_amount(text: Str) -> Cents? {
   if whole.is_empty() or not (1 <= places.size <= 2) { return none }
   if not digits.bytes.all(byte => byte.is_digit()) { return none }
 
-  i128.parse(digits) catch _ { return none }
+  big.Integer.parse_decimal(digits, system.no_limit)
 }

@@ -19,14 +19,18 @@ test "numbers are written for people" {
   expect quantity_text(1200) == "1,200" and quantity_text(0.5) == "0.5"
 }
 
-test "an amount reads back" (cents: u64) { expect read_amount(amount_text(cents)) == i128(cents) }
+test "an amount reads back" (cents: u64) { expect read_amount(amount_text(cents)) == widen(cents) }
 
 test "an amount may leave out its commas and cents" {
-  expect read_amount(each("1200", "1,200", "1200.0", "1200.00")) == 120_000
+  expect read_amount(each("1200", "1,200", "1200.0", "1200.00")) == widen(120_000)
 }
 
 test "anything else isn't an amount" {
   expect read_amount(each("", ".", ".5", "1.", "1.005", "12,50", "1.2,0", "-1", "+1", "1e3"))
     is none
-  expect read_amount("9".repeat(40)) is none
+}
+
+test "an amount may have any number of digits" {
+  text = "9{",999".repeat(each(13, 2000))}.99"
+  expect read_amount(text).map(big_amount_text) == text
 }

@@ -1,6 +1,6 @@
 // The command line. The comments beside its fields and cases are the text of --help.
 import cli
-import ./money { Cents, Factor, Figure, amount_text, read_amount }
+import ./money { BigCents, Factor, Figure, big_amount_text, read_amount }
 import ./names { Name }
 import ./prices { Days, Question, Search }
 import ./sheet { Line, Source }
@@ -42,10 +42,10 @@ pub data Terms {
 
 pub Terms is cli.Cli { lead as "--lead DAYS" }
 
-pub data Total { cents: Cents }
+pub data Total { cents: BigCents }
 
 pub Total is Shown {
-  fn text(self) -> Text { amount_text(@cents) }
+  fn text(self) -> Text { big_amount_text(@cents) }
 }
 
 pub Total is FromText {

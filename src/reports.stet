@@ -1,7 +1,7 @@
 // What the commands print.
 import unicode
 import ./job { Job }
-import ./money { amount_text, difference_text, price_text, quantity_text }
+import ./money { amount_text, big_amount_text, difference_text, price_text, quantity_text }
 import ./names { Name }
 import ./prices { Answer, Days, NewName, Prices, Question, Update }
 import ./review { Cost, Review, review }
@@ -158,7 +158,7 @@ pub fn returned(name: Name, found: Review) -> Text {
 }
 
 fn verdict(job: Job, revised: Set<Name>) -> Text {
-  if job.sealed_total is some(total) { return "Sealed at {amount_text(total)}." }
+  if job.sealed_total is some(total) { return "Sealed at {big_amount_text(total.cents)}." }
   if job.obstacle(revised) is some(obstacle) { return "Not ready to seal: {obstacle}." }
   "Ready to seal."
 }

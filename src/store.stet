@@ -9,7 +9,7 @@ import system { Disk, Lock }
 import tasks
 import ./folder
 import ./job { Job, Section }
-import ./money { Cents }
+import ./money { BigCents }
 import ./names { Name }
 import ./prices { Prices }
 import ./sheet { Sheet }
@@ -287,8 +287,10 @@ pub fn Store.discard_session(self, name: Name) {
 // Every session stays locked from before it's read until the seal is saved. One that's being edited
 // at this moment counts as revised, so the seal never waits for an estimator. The locks are shared,
 // so that another seal's don't look like edits.
-pub fn Store.seal(self, total: Cents) {
-  claim before Store.save_job(_, saved) { saved.sealed_total == total and saved.is_seal_intact() }
+pub fn Store.seal(self, total: BigCents) {
+  claim before Store.save_job(_, saved) {
+    saved.sealed_total?.cents == total and saved.is_seal_intact()
+  }
 
   // The bid leaves out no work that was in a session.
   claim before Store.save_job(_, saved) {
