@@ -2,6 +2,7 @@
 import io
 import ./folder
 import ./job { Job }
+import ./markups { Basis }
 import ./money { BigCents, amount_text, big_amount_text }
 import ./names { Name }
 import ./options { Command }
@@ -93,6 +94,25 @@ fn drop(store: Store, name: Name) -> Text {
   "Dropped {name} from the bid.\n"
 }
 
+fn set_markup(store: Store, name: Name, basis: Basis) -> Text {
+  claim before Store.save_job(_, saved) { saved.markups.bases.get(name) == basis }
+
+  is_new = store.change((edit job) => {
+    was_set = job.markups.bases.has(name)
+    job.set_markup(name, basis)
+    not was_set
+  })
+
+  reports.markup_saved(name, basis, is_new)
+}
+
+fn remove_markup(store: Store, name: Name) -> Text {
+  claim before Store.save_job(_, saved) { not saved.markups.bases.has(name) }
+
+  store.change((edit job) => job.remove_markup(name))
+  "Removed markup {name}.\n"
+}
+
 fn summary(store: Store) -> Text {
   job = store.load()
   reports.summary(job, store.revised_sections(job))
@@ -128,6 +148,8 @@ pub fn run(store: Store, command: Command) -> Text {
       | :open(_)
       | :submit(_)
       | :drop(_)
+      | :markup(_, _)
+      | :unmark(_)
       | :seal(_) => if succeeds { Store.save_job returned _ }
     :look(_, _)
       | :line(_, _, _)
@@ -157,6 +179,8 @@ pub fn run(store: Store, command: Command) -> Text {
     :refresh(section) => sessions.refresh(store, section)
     :discard(section) => discard(store, section)
     :drop(section) => drop(store, section)
+    :markup(name, marking) => set_markup(store, name, marking.basis())
+    :unmark(name) => remove_markup(store, name)
     :summary => summary(store)
     :watch => watch.until_sealed(store)
     :seal(total) => seal(store, total.cents)

@@ -2,6 +2,7 @@
 import big
 import json { Json }
 import system
+import ./markups { Basis, Markups }
 import ./money { BigCents, Cents, big_amount_text, widen }
 import ./names { Name }
 import ./prices { Prices, Update }
@@ -35,6 +36,7 @@ pub SealedTotal is Shown, FromText {
 pub type Job {
   pub readonly prices: Prices = Prices {},
   pub readonly sections: Map<Name, Section> = Map(),
+  pub readonly markups: Markups = Markups.new(),
   pub readonly sealed_total: SealedTotal? = none,
   // Numbers aren't reused, so a dropped section's work can't come back.
   pub readonly last_session: Int = 0,
@@ -99,6 +101,7 @@ pub fn Job.new() -> Job { Job {} }
 // It differs from the earlier job in that one section at most.
 spec fn Job.keeps_all_but(self, name: Name, earlier: Job) -> Bool {
   identical(@prices, earlier.prices)
+    and identical(@markups, earlier.markups)
     and @sealed_total == earlier.sealed_total
     and every other: Name {
       other == name or identical(@sections.get(other), earlier.sections.get(other))
@@ -127,6 +130,24 @@ pub fn Job.update(edit self, update: Update) {
   }
 
   @prices.apply(update)
+}
+
+pub fn Job.set_markup(edit self, name: Name, basis: Basis) {
+  claim succeeds == ((old @sealed_total) is none and (old @markups).has_room_for(name, basis))
+  claim if succeeds { @markups.bases.get(name) == basis } else { identical(self, old self) }
+  claim identical(self, Job { ..old self, markups: @markups })
+
+  @check_unsealed()
+  @markups.set(name, basis)
+}
+
+pub fn Job.remove_markup(edit self, name: Name) {
+  claim succeeds == ((old @sealed_total) is none and (old @markups).bases.has(name))
+  claim if succeeds { not @markups.bases.has(name) } else { identical(self, old self) }
+  claim identical(self, Job { ..old self, markups: @markups })
+
+  @check_unsealed()
+  @markups.remove(name)
 }
 
 pub fn Job.section(self, name: Name) -> read Section {
@@ -261,6 +282,7 @@ pub fn Job.seal(edit self, stated: BigCents, revised: Set<Name>) {
       and stated.value() == @sum_of_lines())
   claim if succeeds { @sealed_total?.cents == stated } else { @sealed_total == old @sealed_total }
   claim identical(@sections, old @sections) and identical(@prices, old @prices)
+  claim identical(@markups, old @markups)
 
   if @obstacle(revised) is some(refusal) { fail refusal }
 

@@ -6,6 +6,7 @@ import system
 import ./commands
 import ./folder { Sticky }
 import ./job { Refusal, Returned }
+import ./markups { MarkupError }
 import ./options { Options }
 import ./price_file
 import ./reports
@@ -65,6 +66,7 @@ fn main() -> u8 {
       Returned(back) => finish(exit_refused, reports.returned(back.section, back.review))
       Refusal(refusal) => complain(exit_refused, "{refusal}")
       EditError(mistake) => complain(exit_refused, "{mistake}")
+      MarkupError(mistake) => complain(exit_refused, "{mistake}")
       price_file.Unreadable(file) => complain(exit_bad_input, "nothing was imported: {file.reason}")
       Trouble(trouble) => complain(exit_trouble, "{trouble}")
       Sticky(sticky) => complain(exit_trouble, "{sticky}")

@@ -386,6 +386,8 @@ test "a sealed bid refuses every change" with scenarios {
       "submit doors",
       "discard doors",
       "drop doors",
+      "markup profit --of-cost 5",
+      "unmark profit",
       "seal 32475",
     ] {
       expect run_command(command) == complaint(1, "the bid is sealed")
@@ -726,5 +728,74 @@ test "a watcher sees each new summary at once, and stops at the seal" with scena
     }
 
     expect watcher.wait_for_exit(1s) == 0 and watcher.stdout() == expected
+  })
+}
+
+test "a markup is set, replaced and removed by its name" with scenarios {
+  with_prices(() => {
+    expect bidday("markup 'Site  Fee' --add 2500")
+      == "Saved: markup site fee add 2,500.00\nNew name: markup site fee\n"
+    for (option, basis) in [
+      ("--of-cost 100", "100% of cost"),
+      ("--of-cost 0", "0% of cost"),
+      ("--of-subtotal 0.0001", "0.0001% of subtotal"),
+      ("--of-bid 50.00", "50% of bid"),
+      ("--add 0", "add 0.00"),
+      ("--cut 999,999,999.99", "cut 999,999,999.99"),
+    ] {
+      expect bidday("markup 'site fee' {option}") == "Saved: markup site fee {basis}\n"
+    }
+
+    expect bidday("unmark 'SITE FEE'") == "Removed markup site fee.\n"
+    expect run_command("unmark 'site fee'") == complaint(1, "there's no markup called site fee")
+    expect bidday("markup 'site fee' --cut 1.5").ends_with("1.50\nNew name: markup site fee\n")
+  })
+}
+
+test "a markup needs exactly one basis, within its limits" with scenarios {
+  with_prices(() => {
+    saved = read_file("job.json")
+    for options in [
+      "",
+      "--of-cost 1 --add 1",
+      "--of-bid 1 --of-bid 2",
+      "--of-cost 100.0001",
+      "--of-subtotal -1",
+      "--of-bid 101",
+      "--of-cost 1.00001",
+      "--of-cost 8%",
+      "--add 1,000,000,000",
+      "--add {"9".repeat(40)}",
+      "--add -5",
+      "--cut 1.005",
+      "--cut 12,50",
+    ] {
+      expect run_command("markup profit {options}").exit_code == 2
+    }
+
+    expect read_file("job.json") == saved
+  })
+}
+
+test "the percentages of the bid can't be taken over 50" with scenarios {
+  with_prices(() => {
+    _ = bidday("markup bond --of-bid 30")
+    saved = read_file("job.json") else panic("the job was saved")
+    expect run_command("markup {each("tax --of-bid 20.0001", "bond --of-bid 100")}")
+      == complaint(1, "the --of-bid percentages would come to over 50")
+    expect read_file("job.json") == saved
+
+    write_file("job.json", saved.replace("30.0000", "100"))
+    outcome = run_command("summary")
+    expect outcome.exit_code == 3 and outcome.stderr.starts_with("bidday: job.json is damaged")
+  })
+}
+
+test "a markup never sends a section back" with scenarios {
+  with_session(() => {
+    _ = bidday("markup ready-mix --of-cost 8")
+    expect bidday("submit concrete") == "Accepted concrete at 30,075.00.\n"
+    _ = bidday("unmark ready-mix")
+    expect bidday("summary").ends_with("Ready to seal.\n")
   })
 }

@@ -1,6 +1,7 @@
 // The command line. The comments beside its fields and cases are the text of --help.
 import cli
-import ./money { BigCents, Factor, Figure, big_amount_text, read_amount }
+import ./markups { Basis, LumpSum, Percent, TwoPlaces }
+import ./money { BigCents, Factor, Figure, amount_text, big_amount_text, read_amount }
 import ./names { Name }
 import ./prices { Days, Question, Search }
 import ./sheet { Line, Source }
@@ -32,6 +33,8 @@ pub type Command =
   | refresh(section: Name)  // take every reading again, and reprice the lines
   | discard(section: Name)  // throw away a session's work since the section was last accepted
   | drop(section: Name)  // take a section out of the bid
+  | markup(name: Name, Marking)  // add or replace a markup on the job's cost
+  | unmark(name: Name)  // remove a markup
   | summary  // print the bid, and mark the sections that have gone stale
   | watch  // print the summary whenever it changes, until the bid is sealed
   | seal(total: Total)  // freeze the bid, if every section is current and they add up to TOTAL
@@ -106,4 +109,47 @@ fn Pricing.source(self) -> Source {
 
 pub fn Pricing.line(self) -> Line {
   Line { times: @times, quantity: @quantity, price: @source() }
+}
+
+pub data Lump { amount: LumpSum }
+
+pub Lump is Shown, FromText {
+  misfit = "must be an amount below a billion, such as 1,200.50"
+
+  fn text(self) -> Text { amount_text(@amount.units) }
+
+  fn read(text: Str) -> Lump? {
+    cents = try read_amount(text)?.to_int()
+    Lump { amount: try LumpSum.of(TwoPlaces.units(cents)) }
+  }
+}
+
+pub data Marking {
+  of_cost: Percent?,      // P% of the accepted sections
+  of_subtotal: Percent?,  // P% of those and the markups above this one
+  add: Lump?,             // add a lump sum
+  cut: Lump?,             // take off a lump sum
+  of_bid: Percent?,       // P% of the final bid, with this markup in it
+}
+  where Int(of_cost is not none)
+        + Int(of_subtotal is not none)
+        + Int(add is not none)
+        + Int(cut is not none)
+        + Int(of_bid is not none)
+      == 1, "give exactly one of --of-cost, --of-subtotal, --add, --cut and --of-bid"
+
+pub Marking is cli.Cli {
+  of_cost as "--of-cost P"
+  of_subtotal as "--of-subtotal P"
+  add as "--add AMOUNT"
+  cut as "--cut AMOUNT"
+  of_bid as "--of-bid P"
+}
+
+pub fn Marking.basis(self) -> Basis {
+  if @of_cost is some(percent) { return :of_cost(percent) }
+  if @of_subtotal is some(percent) { return :of_subtotal(percent) }
+  if @add is some(lump) { return :add(lump.amount) }
+  if @cut is some(lump) { return :cut(lump.amount) }
+  :of_bid(@of_bid else panic("a Marking has one basis"))
 }

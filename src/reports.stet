@@ -1,6 +1,7 @@
 // What the commands print.
 import unicode
 import ./job { Job }
+import ./markups { Basis, Percent }
 import ./money { amount_text, big_amount_text, difference_text, price_text, quantity_text }
 import ./names { Name }
 import ./prices { Answer, Days, NewName, Prices, Question, Update }
@@ -155,6 +156,23 @@ pub fn changes(found: Review) -> Text {
 
 pub fn returned(name: Name, found: Review) -> Text {
   "Returned {name}.\n{changes(found)}To take these up, refresh the section and submit it again.\n"
+}
+
+fn percent_text(percent: Percent) -> Text { "{percent.text().without_trailing_zeros()}%" }
+
+fn basis_text(basis: Basis) -> Text {
+  match basis {
+    :of_cost(percent) => "{percent_text(percent)} of cost"
+    :of_subtotal(percent) => "{percent_text(percent)} of subtotal"
+    :add(amount) => "add {amount_text(amount.units)}"
+    :cut(amount) => "cut {amount_text(amount.units)}"
+    :of_bid(percent) => "{percent_text(percent)} of bid"
+  }
+}
+
+pub fn markup_saved(name: Name, basis: Basis, is_new: Bool) -> Text {
+  warning = if is_new { "New name: markup {name}\n" } else { "" }
+  "Saved: markup {name} {basis_text(basis)}\n{warning}"
 }
 
 fn verdict(job: Job, revised: Set<Name>) -> Text {
