@@ -2,8 +2,8 @@
 import big
 import json { Json }
 import system
-import ./markups { Basis, Markups }
-import ./money { BigCents, Cents, big_amount_text, widen }
+import ./markups { Basis, Bid, Markups }
+import ./money { BigCents, Cents, big_amount_text }
 import ./names { Name }
 import ./prices { Prices, Update }
 import ./review { Review, review }
@@ -61,7 +61,9 @@ pub type Refusal =
   | unpriced(labels: List<Name>)
   | no_sections
   | not_current(section: Name, status: Status)
-  | wrong_total(stated: BigCents, actual: BigCents)
+  | below_zero
+  | wrong_total(stated: BigCents, actual: BigCents)  // of a job with no markups
+  | wrong_bid(stated: BigCents, actual: BigCents)
   | sealed
 
 pub Refusal is Shown {
@@ -75,8 +77,11 @@ pub Refusal is Shown {
       :unpriced(labels) => "these lines are unpriced: {labels.map(label => "{label}").join(", ")}"
       :no_sections => "the bid has no sections"
       :not_current(section, status) => "{section} is {status.label}"
+      :below_zero => "the bid is below zero"
       :wrong_total(stated, actual) =>
         "the sections come to {big_amount_text(actual)}, not {big_amount_text(stated)}"
+      :wrong_bid(stated, actual) =>
+        "the bid comes to {big_amount_text(actual)}, not {big_amount_text(stated)}"
       :sealed => "the bid is sealed"
     }
   }
@@ -239,23 +244,30 @@ pub fn Job.status(self, name: Name, revised: Set<Name>) -> Status {
   if revised.has(name) { :revising } else { :current }
 }
 
-// The sum of the sections as they were accepted.
+// The cost: the sum of the sections as they were accepted.
 pub fn Job.total(self) -> Cents {
   claim result == @sum_of_lines()
 
   @sections.values().sum(section => section.accepted?.total() else 0)
 }
 
-// Returns the first thing that stops the bid from being sealed.
+pub fn Job.bid(self) -> Bid {
+  claim result.total.value() == @marked_up_total()
+
+  @markups.apply_to(@total())
+}
+
+// Returns the first thing that stops the bid from being ready. A sealed one is still ready.
 pub fn Job.obstacle(self, revised: Set<Name>) -> Refusal? {
-  if @sealed_total is not none { return :sealed }
+  claim (result is none) == @is_ready(revised)
+
   if @sections.is_empty() { return :no_sections }
   for name, _ in @sections {
     status = @status(name, revised)
     if status is not :current { return :not_current(name, status) }
   }
 
-  none
+  if @bid().total.negative { :below_zero } else { none }
 }
 
 spec fn Job.is_all_current(self) -> Bool {
@@ -273,21 +285,30 @@ spec fn Job.sum_of_lines(self) -> Int {
   })
 }
 
+spec fn Job.marked_up_total(self) -> Int { @markups.bid_on(@sum_of_lines()) }
+
+spec fn Job.is_ready(self, revised: Set<Name>) -> Bool {
+  not @sections.is_empty()
+    and @is_all_current()
+    and (every name, _ in @sections { not revised.has(name) })
+    and @marked_up_total() >= 0
+}
+
 pub fn Job.seal(edit self, stated: BigCents, revised: Set<Name>) {
   claim succeeds
-    == ((old @sealed_total) is none
-      and not @sections.is_empty()
-      and @is_all_current()
-      and (every name, _ in @sections { not revised.has(name) })
-      and stated.value() == @sum_of_lines())
+    == ((old @sealed_total) is none and @is_ready(revised) and stated.value() == @marked_up_total())
   claim if succeeds { @sealed_total?.cents == stated } else { @sealed_total == old @sealed_total }
   claim identical(@sections, old @sections) and identical(@prices, old @prices)
   claim identical(@markups, old @markups)
 
+  @check_unsealed()
   if @obstacle(revised) is some(refusal) { fail refusal }
 
-  total = widen(@total())
-  if stated != total { fail Refusal.wrong_total(stated, total) }
+  total = @bid().total
+  if stated != total {
+    if @markups.bases.is_empty() { fail Refusal.wrong_total(stated, total) }
+    fail Refusal.wrong_bid(stated, total)
+  }
 
   @sealed_total = SealedTotal { cents: total }
 }
@@ -296,11 +317,11 @@ pub fn Job.seal(edit self, stated: BigCents, revised: Set<Name>) {
 pub fn Job.is_seal_intact(self) -> Bool {
   claim result
     == if @sealed_total is some(total) {
-      total.cents.value() == @sum_of_lines() and @is_all_current()
+      total.cents.value() == @marked_up_total() and @is_all_current()
     } else {
       true
     }
 
   total = @sealed_total else return true
-  total.cents == widen(@total()) and @sections.all((name, _) => @status(name, Set()) is :current)
+  total.cents == @bid().total and @sections.all((name, _) => @status(name, Set()) is :current)
 }

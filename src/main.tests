@@ -718,7 +718,12 @@ test "a watcher sees each new summary at once, and stops at the seal" with scena
     watcher = start_command("watch")
     var expected = ""
     for command in [
-      "prices", "rate ready-mix 150", "refresh concrete", "submit concrete", "seal 33420",
+      "prices",
+      "rate ready-mix 150",
+      "markup fee --add 80",
+      "refresh concrete",
+      "submit concrete",
+      "seal 33500",
     ] {
       _ = bidday(command)
       summary = "\n{bidday("summary")}"
@@ -797,5 +802,75 @@ test "a markup never sends a section back" with scenarios {
     expect bidday("submit concrete") == "Accepted concrete at 30,075.00.\n"
     _ = bidday("unmark ready-mix")
     expect bidday("summary").ends_with("Ready to seal.\n")
+  })
+}
+
+test "markups follow the cost, and the seal takes the bid" with scenarios {
+  with_bid(() => {
+    _ = bidday("markup overhead --of-cost 13")
+    expect bidday("summary").contains("\nBid                    36,696.75\n")
+    _ = bidday("rate ready-mix 167.50")
+    _ = bidday("refresh concrete")
+    _ = bidday("submit concrete")
+    sections_and_markups = """
+      Section   Status    Accepted  Since then
+      concrete  current  33,225.00
+      doors     current   2,400.00
+      Total              35,625.00
+
+      Markup    Basis           Amount
+      overhead  13% of cost  +4,631.25
+      Bid                    40,256.25
+
+      """
+    expect bidday("summary") == "{sections_and_markups}\nReady to seal.\n"
+    for wrong in ["35,625.00", "36,696.75", "40,256.26"] {
+      expect run_command("seal {wrong}") == complaint(1, "the bid comes to 40,256.25, not {wrong}")
+    }
+
+    expect bidday("seal 40,256.25") == "Sealed at 40,256.25.\n"
+    expect run_command("unmark overhead") == complaint(1, "the bid is sealed")
+    expect bidday("summary") == "{sections_and_markups}\nSealed at 40,256.25.\n"
+
+    sealed = read_file("job.json") else panic("the job was saved")
+    write_file("job.json", sealed.replace("13.0000", "12.0000"))
+    expect run_command("summary")
+      == complaint(3, "job.json is damaged: it has changed since it was sealed")
+  })
+}
+
+test "a bid below zero isn't sealed, but one of zero is" with scenarios {
+  with_bid(() => {
+    _ = bidday("markup discount --cut 32,475.01")
+    expect bidday("summary").ends_with("""
+      discount  cut 32,475.01  -32,475.01
+      Bid                           -0.01
+
+      Not ready to seal: the bid is below zero.
+
+      """)
+    expect run_command("seal {each("0", "0.01")}") == complaint(1, "the bid is below zero")
+    _ = bidday("open roof")
+    expect run_command("seal 0") == complaint(1, "roof is not submitted")
+    _ = bidday("drop roof")
+    _ = bidday("markup discount --cut 32,475")
+    expect bidday("seal 0") == "Sealed at 0.00.\n"
+  })
+}
+
+test "markups at once, or with a seal, act as if one came first" with scenarios {
+  with_bid(() => {
+    _ = bidday("markup fee --add 25")
+    other = each("markup tax --of-bid 30", "markup bond --add 1", "unmark fee", "seal 32500")
+    bond = "markup bond --of-bid 30"
+    (first, second) = each((bond, other), (other, bond), ("unmark fee", other))
+    check_concurrent(first, second, reads: ["summary"], busy: ["locked"])
+  })
+}
+
+test "whatever fails, a markup is changed or it isn't" with scenarios {
+  with_bid(() => {
+    _ = bidday("markup fee --add 25")
+    check_all_or_nothing(each("markup fee --of-cost 2", "unmark fee"), reads: ["summary"])
   })
 }

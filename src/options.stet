@@ -37,7 +37,7 @@ pub type Command =
   | unmark(name: Name)  // remove a markup
   | summary  // print the bid, and mark the sections that have gone stale
   | watch  // print the summary whenever it changes, until the bid is sealed
-  | seal(total: Total)  // freeze the bid, if every section is current and they add up to TOTAL
+  | seal(total: Total)  // freeze the bid, if every section is current and the bid is TOTAL
 
 pub data Terms {
   lead: Days?,  // the lead time

@@ -2,7 +2,9 @@
 import unicode
 import ./job { Job }
 import ./markups { Basis, Percent }
-import ./money { amount_text, big_amount_text, difference_text, price_text, quantity_text }
+import ./money {
+  amount_text, big_amount_text, big_difference_text, difference_text, price_text, quantity_text,
+}
 import ./names { Name }
 import ./prices { Answer, Days, NewName, Prices, Question, Update }
 import ./review { Cost, Review, review }
@@ -175,6 +177,19 @@ pub fn markup_saved(name: Name, basis: Basis, is_new: Bool) -> Text {
   "Saved: markup {name} {basis_text(basis)}\n{warning}"
 }
 
+fn markup_table(job: Job) -> Text {
+  if job.markups.bases.is_empty() { return "" }
+
+  bid = job.bid()
+  var rows: List<List<Text>> = [["Markup", "Basis", "Amount"]]
+  for markup in bid.markups {
+    rows.push(["{markup.name}", basis_text(markup.basis), big_difference_text(markup.amount)])
+  }
+
+  rows.push(["Bid", "", big_amount_text(bid.total)])
+  "\n{unicode.format_table(rows, [:left, :left, :right])}"
+}
+
 fn verdict(job: Job, revised: Set<Name>) -> Text {
   if job.sealed_total is some(total) { return "Sealed at {big_amount_text(total.cents)}." }
   if job.obstacle(revised) is some(obstacle) { return "Not ready to seal: {obstacle}." }
@@ -201,5 +216,5 @@ pub fn summary(job: Job, revised: Set<Name>) -> Text {
 
   rows.push(["Total", "", amount_text(job.total())])
   sections = unicode.format_table(rows, [:left, :left, :right, :right])
-  "{sections}{details}\n{verdict(job, revised)}\n"
+  "{sections}{markup_table(job)}{details}\n{verdict(job, revised)}\n"
 }
