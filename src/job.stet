@@ -257,6 +257,18 @@ pub fn Job.bid(self) -> Bid {
   @markups.apply_to(@total())
 }
 
+// The bid with each accepted section at current prices, or none if a line would be unpriced.
+pub fn Job.bid_if_refreshed(self) -> BigCents? {
+  var cost: Cents = 0
+  for _, section in @sections {
+    sheet = (section.accepted else continue).refreshed(@prices)
+    if not sheet.unpriced_lines().is_empty() { return none }
+    cost += sheet.total()
+  }
+
+  @markups.apply_to(cost).total
+}
+
 // Returns the first thing that stops the bid from being ready. A sealed one is still ready.
 pub fn Job.obstacle(self, revised: Set<Name>) -> Refusal? {
   claim (result is none) == @is_ready(revised)

@@ -874,3 +874,84 @@ test "whatever fails, a markup is changed or it isn't" with scenarios {
     check_all_or_nothing(each("markup fee --of-cost 2", "unmark fee"), reads: ["summary"])
   })
 }
+
+// Four sections have been accepted at 59,010.00 in all, and asphalt has since gone up under paving.
+// The files are as they were saved before there were markups.
+fn with_stale_paving(scene: fn()) {
+  sheets = ["12000", "30510", "12000"].map(price => {
+    `{"lines":{"all":{"times":1.0000,"price":{"fixed":` + price + `.0000}}},"readings":[]}`
+  })
+    + [
+      `{"lines":{"top":{"times":50.0000,"price":{"rate":"asphalt"}}},`
+        + `"readings":[[{"rate":"asphalt"},{"figure":90.0000}]]}`,
+    ]
+  job = `{"prices":{"rates":{"asphalt":100.0000},"quantities":{},"quotes":{}},"sections":{`
+    + `"roofing":{"session":1,"accepted":`
+    + sheets[0]
+    + `},"concrete":{"session":2,"accepted":`
+    + sheets[1]
+    + `},"framing":{"session":3,"accepted":`
+    + sheets[2]
+    + `},"paving":{"session":4,"accepted":`
+    + sheets[3]
+    + `}},"last_session":4}`
+  with_job(job, () => {
+    for at, sheet in sheets {
+      write_file("session-{at + 1}.json", `{"sheet":` + sheet + `}`)
+    }
+
+    scene()
+  })
+}
+
+test "a job from before markups is marked up and sealed" with scenarios {
+  with_stale_paving(() => {
+    expect bidday("markup Bond --of-bid 1.50")
+      == "Saved: markup bond 1.5% of bid\nNew name: markup bond\n"
+    expect bidday("markup overhead --of-cost 8")
+      == "Saved: markup overhead 8% of cost\nNew name: markup overhead\n"
+    expect bidday("markup discount --cut 1,000")
+      == "Saved: markup discount cut 1,000.00\nNew name: markup discount\n"
+    expect bidday("markup profit --of-subtotal 5.25")
+      == "Saved: markup profit 5.25% of subtotal\nNew name: markup profit\n"
+    expect bidday("summary") == """
+      Section   Status    Accepted  Since then
+      roofing   current  12,000.00
+      concrete  current  30,510.00
+      framing   current  12,000.00
+      paving    STALE     4,500.00     +500.00
+      Total              59,010.00
+
+      Markup        Basis                 Amount
+      overhead      8% of cost         +4,720.80
+      discount      cut 1,000.00       -1,000.00
+      profit        5.25% of subtotal  +3,293.37
+      bond          1.5% of bid        +1,005.44
+      Bid                              67,029.61
+      If refreshed                     67,606.62
+
+      Since paving was accepted:
+        Changed       Was       Now          Cost
+        rate asphalt  90.00     100.00    +500.00
+        Total         4,500.00  5,000.00  +500.00
+
+      Not ready to seal: paving is STALE.
+
+      """
+    expect bidday("drop paving") == "Dropped paving from the bid.\n"
+    expect bidday("seal 61,836.57") == "Sealed at 61,836.57.\n"
+  })
+}
+
+test "the bid if refreshed counts only accepted lines, and needs them all priced" with scenarios {
+  with_bid(() => {
+    _ = bidday("markup overhead --of-cost 10")
+    _ = bidday("open roof")
+    _ = bidday("line concrete crane --rate crane")
+    expect not bidday("summary").contains("If refreshed")
+    _ = bidday("rate ready-mix 150")
+    expect bidday("summary").contains("\nIf refreshed               36,762.00\n")
+    _ = bidday("withdraw rebar acme")
+    expect bidday("summary").contains("\nIf refreshed                 unknown\n")
+  })
+}

@@ -177,7 +177,7 @@ pub fn markup_saved(name: Name, basis: Basis, is_new: Bool) -> Text {
   "Saved: markup {name} {basis_text(basis)}\n{warning}"
 }
 
-fn markup_table(job: Job) -> Text {
+fn markup_table(job: Job, is_any_stale: Bool) -> Text {
   if job.markups.bases.is_empty() { return "" }
 
   bid = job.bid()
@@ -187,6 +187,10 @@ fn markup_table(job: Job) -> Text {
   }
 
   rows.push(["Bid", "", big_amount_text(bid.total)])
+  if is_any_stale {
+    rows.push(["If refreshed", "", job.bid_if_refreshed().map(big_amount_text) else "unknown"])
+  }
+
   "\n{unicode.format_table(rows, [:left, :left, :right])}"
 }
 
@@ -198,13 +202,14 @@ fn verdict(job: Job, revised: Set<Name>) -> Text {
 
 pub fn summary(job: Job, revised: Set<Name>) -> Text {
   var rows: List<List<Text>> = [["Section", "Status", "Accepted", "Since then"]]
-  var details = ""
+  var details = "", is_any_stale = false
   for name, section in job.sections {
     status = job.status(name, revised)
     var row: List<Text> = ["{name}", status.label]
     if section.accepted is some(sheet) {
       row.push(amount_text(sheet.total()))
       if status is :stale {
+        is_any_stale = true
         found = review(sheet, job.prices)
         row.push(total_cost_text(found))
         details += "\nSince {name} was accepted:\n{changes(found)}"
@@ -216,5 +221,5 @@ pub fn summary(job: Job, revised: Set<Name>) -> Text {
 
   rows.push(["Total", "", amount_text(job.total())])
   sections = unicode.format_table(rows, [:left, :left, :right, :right])
-  "{sections}{markup_table(job)}{details}\n{verdict(job, revised)}\n"
+  "{sections}{markup_table(job, is_any_stale)}{details}\n{verdict(job, revised)}\n"
 }
