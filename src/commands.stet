@@ -118,6 +118,11 @@ fn summary(store: Store) -> Text {
   reports.summary(job, store.revised_sections(job))
 }
 
+fn bid(store: Store) -> Text {
+  job = store.load()
+  reports.bid_form(job, job.bid_form(store.revised_sections(job)))
+}
+
 fn seal(store: Store, total: BigCents) -> Text {
   store.seal(total)
   "Sealed at {big_amount_text(total)}.\n"
@@ -133,7 +138,8 @@ pub fn run(store: Store, command: Command) -> Text {
       | :show(_, _)
       | :prices
       | :summary
-      | :watch {
+      | :watch
+      | :bid {
     Store.lock never called
   }
 
@@ -157,7 +163,7 @@ pub fn run(store: Store, command: Command) -> Text {
       | :forget(_, _)
       | :refresh(_)
       | :discard(_) => if succeeds { Store.save_session returned _ }
-    :prices | :show(_, _) | :summary | :watch => folder.save never called
+    :prices | :show(_, _) | :summary | :watch | :bid => folder.save never called
   }
 
   match command {
@@ -183,6 +189,7 @@ pub fn run(store: Store, command: Command) -> Text {
     :unmark(name) => remove_markup(store, name)
     :summary => summary(store)
     :watch => watch.until_sealed(store)
+    :bid => bid(store)
     :seal(total) => seal(store, total.cents)
   }
 }

@@ -7,6 +7,7 @@ import ./money { BigCents, Cents, big_amount_text }
 import ./names { Name }
 import ./prices { Prices, Update }
 import ./review { Review, review }
+import ./shares { spread }
 import ./sheet { Sheet }
 
 // `session` numbers the file that has the section's work in progress.
@@ -89,6 +90,9 @@ pub Refusal is Shown {
 
 // A submission that came back, because something that it consulted has changed.
 pub data Returned { section: Name, review: Review }
+
+// A section as it goes on the bid form.
+pub data FormRow { section: Name, cost: Cents, price: BigCents }
 
 // What a session goes back to if it's discarded.
 pub fn Section.baseline(self) -> Sheet {
@@ -244,11 +248,13 @@ pub fn Job.status(self, name: Name, revised: Set<Name>) -> Status {
   if revised.has(name) { :revising } else { :current }
 }
 
+fn Section.cost(self) -> Cents { @accepted?.total() else 0 }
+
 // The cost: the sum of the sections as they were accepted.
 pub fn Job.total(self) -> Cents {
   claim result == @sum_of_lines()
 
-  @sections.values().sum(section => section.accepted?.total() else 0)
+  @sections.values().sum(section => section.cost())
 }
 
 pub fn Job.bid(self) -> Bid {
@@ -304,6 +310,22 @@ spec fn Job.is_ready(self, revised: Set<Name>) -> Bool {
     and @is_all_current()
     and (every name, _ in @sections { not revised.has(name) })
     and @marked_up_total() >= 0
+}
+
+pub fn Job.bid_form(self, revised: Set<Name>) -> List<FormRow> {
+  claim succeeds == @is_ready(revised)
+  claim if succeeds { result.sum(row => row.price.value()) == @marked_up_total() }
+
+  if @obstacle(revised) is some(refusal) { fail refusal }
+
+  names = @sections.keys()
+  costs = @sections.values().map(section => section.cost())
+  prices = spread(@bid().total, costs)
+  List.filled_by(names.size, at => FormRow {
+    section: names[at],
+    cost: costs[at],
+    price: prices[at],
+  })
 }
 
 pub fn Job.seal(edit self, stated: BigCents, revised: Set<Name>) {

@@ -527,7 +527,7 @@ test "a bid isn't sealed without the work in a session that was deleted" with sc
     _ = bidday("discard concrete")
     _ = bidday("line concrete crane --price 5000")
     remove_file("session-1.json")
-    for command in ["seal 900", "summary", "watch"] {
+    for command in ["seal 900", "summary", "watch", "bid"] {
       expect run_command(command) == complaint(
         3,
         "session-1.json is missing, so the work on concrete can't be read: {discard_advice}",
@@ -570,6 +570,7 @@ test "a sealed bid needs no sessions" with scenarios {
     }
 
     expect bidday("show concrete") == "pump   900.00  900.00\nTotal          900.00\n"
+    expect bidday("bid").ends_with("Total     900.00    0.00  900.00\n")
     expect bidday("summary").ends_with("Sealed at 900.00.\n")
   })
 }
@@ -940,6 +941,14 @@ test "a job from before markups is marked up and sealed" with scenarios {
       """
     expect bidday("drop paving") == "Dropped paving from the bid.\n"
     expect bidday("seal 61,836.57") == "Sealed at 61,836.57.\n"
+    expect bidday("bid") == """
+      Section        Cost     Markup      Price
+      roofing   12,000.00  +1,612.90  13,612.90
+      concrete  30,510.00  +4,100.78  34,610.78
+      framing   12,000.00  +1,612.89  13,612.89
+      Total     54,510.00  +7,326.57  61,836.57
+
+      """
   })
 }
 
@@ -953,5 +962,40 @@ test "the bid if refreshed counts only accepted lines, and needs them all priced
     expect bidday("summary").contains("\nIf refreshed               36,762.00\n")
     _ = bidday("withdraw rebar acme")
     expect bidday("summary").contains("\nIf refreshed                 unknown\n")
+  })
+}
+
+test "the bid form has each section at its cost, until it's marked up or down" with scenarios {
+  with_bid(() => {
+    expect bidday("bid") == """
+      Section        Cost  Markup      Price
+      concrete  30,075.00    0.00  30,075.00
+      doors      2,400.00    0.00   2,400.00
+      Total     32,475.00    0.00  32,475.00
+
+      """
+    _ = bidday("markup discount --cut 100")
+    expect bidday("bid") == """
+      Section        Cost   Markup      Price
+      concrete  30,075.00   -92.61  29,982.39
+      doors      2,400.00    -7.39   2,392.61
+      Total     32,475.00  -100.00  32,375.00
+
+      """
+  })
+}
+
+test "there's no bid form while the summary says that the bid isn't ready" with scenarios {
+  with_bid(() => {
+    (commands, reason) = each<(List<Text>, Text)>(
+      (["rate ready-mix 150"], "concrete is STALE"),
+      (["line doors closers --price 200"], "doors is being revised"),
+      (["open roof"], "roof is not submitted"),
+      (["markup discount --cut 40,000"], "the bid is below zero"),
+      (["drop concrete", "drop doors", "markup discount --cut 1"], "the bid has no sections"),
+    )
+    for command in commands { _ = bidday(command) }
+    expect bidday("summary").ends_with("Not ready to seal: {reason}.\n")
+    expect run_command("bid") == complaint(1, reason)
   })
 }

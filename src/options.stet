@@ -37,6 +37,7 @@ pub type Command =
   | unmark(name: Name)  // remove a markup
   | summary  // print the bid, and mark the sections that have gone stale
   | watch  // print the summary whenever it changes, until the bid is sealed
+  | bid  // print each section's cost, markup and price, for the bid form
   | seal(total: Total)  // freeze the bid, if every section is current and the bid is TOTAL
 
 pub data Terms {

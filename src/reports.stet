@@ -1,9 +1,10 @@
 // What the commands print.
 import unicode
-import ./job { Job }
+import ./job { FormRow, Job }
 import ./markups { Basis, Percent }
 import ./money {
-  amount_text, big_amount_text, big_difference_text, difference_text, price_text, quantity_text,
+  BigCents, Cents, amount_text, big_amount_text, big_difference_text, difference_text, price_text,
+  quantity_text, widen,
 }
 import ./names { Name }
 import ./prices { Answer, Days, NewName, Prices, Question, Update }
@@ -222,4 +223,15 @@ pub fn summary(job: Job, revised: Set<Name>) -> Text {
   rows.push(["Total", "", amount_text(job.total())])
   sections = unicode.format_table(rows, [:left, :left, :right, :right])
   "{sections}{markup_table(job, is_any_stale)}{details}\n{verdict(job, revised)}\n"
+}
+
+fn form_cells(label: Str, cost: Cents, price: BigCents) -> List<Text> {
+  [label, amount_text(cost), big_difference_text(price.sub(widen(cost))), big_amount_text(price)]
+}
+
+pub fn bid_form(job: Job, form: [FormRow]) -> Text {
+  var rows: List<List<Text>> = [["Section", "Cost", "Markup", "Price"]]
+  for row in form { rows.push(form_cells("{row.section}", row.cost, row.price)) }
+  rows.push(form_cells("Total", job.total(), job.bid().total))
+  unicode.format_table(rows, [:left, :right, :right, :right])
 }
