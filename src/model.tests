@@ -42,12 +42,35 @@ type Action =
 
 type Loss = deleted | emptied | cut_short
 
+type Margin = overhead | profit | bond
+
+table Percent | text: Str | thousandths: Int {
+  zero        | "0"       | 0
+  small       | "1.5"     | 15
+  fifth       | "20"      | 200
+  large       | "30"      | 300
+  half        | "50"      | 500
+  whole       | "100"     | 1000
+}
+
+table Lump | cents: Int {
+  penny    | 1
+  little   | 150
+  most     | 800
+}
+
+type Charge = of_cost(Percent) | of_subtotal(Percent) | add(Lump) | cut(Lump) | of_bid(Percent)
+
+data Marked { margin: Margin, charge: Charge }
+
 type Step =
   | buy(News)
   | import(List<News>)
   | open(Trade)
   | work(Trade, Action)
   | lose(Trade, Loss, attempt: Action)
+  | mark(Margin, Charge)
+  | unmark(Margin)
 
 data Offer { material: Material, supplier: Supplier, price: Int, lead: Lead? }
 data Seen { value: Int?, supplier: Supplier? = none }
@@ -62,6 +85,7 @@ data Model {
   sessions: Map<Trade, Work> = Map(),
   accepted: Map<Trade, Work> = Map(),
   openings: List<Trade> = [],  // in the order of their session files
+  markups: List<Marked> = [],  // in the order first set
 }
 
 // Everything that a fresh look could rightly find.
@@ -108,10 +132,12 @@ fn Work.is_priced(self) -> Bool { @lines.all((_, item) => @cents(item) is not no
 
 fn Work.total(self) -> Int { @lines.values().sum(item => @cents(item) else 0) }
 
-fn dollars(cents: Int) -> Text { "{cents / 100}.{(cents % 100).zero_pad(2)}" }
+fn dollars(cents: Int) -> Text {
+  if cents < 0 { "-{dollars(-cents)}" } else { "{cents / 100}.{(cents % 100).zero_pad(2)}" }
+}
 
 fn signed(cents: Int) -> Text {
-  if cents < 0 { "-{dollars(-cents)}" } else if cents > 0 { "+{dollars(cents)}" } else { "0.00" }
+  if cents > 0 { "+{dollars(cents)}" } else { dollars(cents) }
 }
 
 fn Work.total_text(self) -> Text {
@@ -424,9 +450,9 @@ fn Model.lose(edit self, trade: Trade, loss: Loss, attempt: Action) {
   saved = (read_file("job.json"), read_file(file))
   if attempt is not :discard | :drop { expect_lost(attempt.command(trade), trade) }
   expect_lost("show {trade.name}", trade)
-  seal = "seal {dollars(@total())}"
+  seal = "seal {dollars(@bid_on(@total()).abs())}"
   if @accepted.has(trade) {
-    for command in ["summary", seal] { expect_lost(command, trade) }
+    for command in ["summary", "bid", seal] { expect_lost(command, trade) }
   } else {
     @check_summary()
     expect run_command(seal).exit_code == 1
@@ -435,6 +461,82 @@ fn Model.lose(edit self, trade: Trade, loss: Loss, attempt: Action) {
   expect (read_file("job.json"), read_file(file)) == saved
   @act(trade, if attempt is :drop { :drop } else { :discard })
 }
+
+fn Charge.option(self) -> Text {
+  match self {
+    :of_cost(percent) => "--of-cost {percent.text}"
+    :of_subtotal(percent) => "--of-subtotal {percent.text}"
+    :add(lump) => "--add {dollars(lump.cents)}"
+    :cut(lump) => "--cut {dollars(lump.cents)}"
+    :of_bid(percent) => "--of-bid {percent.text}"
+  }
+}
+
+fn Charge.text(self) -> Text {
+  match self {
+    :of_cost(percent) => "{percent.text}% of cost"
+    :of_subtotal(percent) => "{percent.text}% of subtotal"
+    :add(lump) => "add {dollars(lump.cents)}"
+    :cut(lump) => "cut {dollars(lump.cents)}"
+    :of_bid(percent) => "{percent.text}% of bid"
+  }
+}
+
+fn thousandths_of_bid(markups: [Marked]) -> Int {
+  markups.sum(marked => if marked.charge is :of_bid(percent) { percent.thousandths } else { 0 })
+}
+
+fn Model.mark(edit self, margin: Margin, charge: Charge) {
+  command = "markup {margin.name} {charge.option()}"
+  var markups = copy @markups, expected = "Saved: markup {margin.name} {charge.text()}\n"
+  if markups.find_where(marked => marked.margin == margin) is some(at) {
+    markups[at].charge = charge
+  } else {
+    markups.push(Marked { margin, charge })
+    expected += "New name: markup {margin.name}\n"
+  }
+
+  if thousandths_of_bid(markups) > 500 { return expect_refusal(command, "over 50") }
+
+  expect succeed(command) == expected
+  @markups = markups
+}
+
+fn Model.unmark(edit self, margin: Margin) {
+  command = "unmark {margin.name}"
+  at = @markups.find_where(marked => marked.margin == margin)
+    else return expect_refusal(command, "no markup")
+
+  expect succeed(command) == "Removed markup {margin.name}.\n"
+  _ = @markups.remove(at)
+}
+
+fn Model.listed(self) -> List<Marked> { @markups.sorted_by(marked => marked.charge is :of_bid(_)) }
+
+fn Percent.of(self, cents: Int, out_of: Int) -> Int {
+  exact = max(cents, 0) * @thousandths
+  exact / out_of + Int(2 * (exact % out_of) >= out_of)
+}
+
+// What each listed markup comes to.
+fn Model.amounts(self, cost: Int) -> List<Int> {
+  others = @markups.count(marked => marked.charge is not :of_bid(_))
+  var amounts = List<Int>()
+  for marked in @listed() {
+    amounts.push(match marked.charge {
+      :of_cost(percent) => percent.of(cost, 1000)
+      :of_subtotal(percent) => percent.of(cost + amounts.sum(), 1000)
+      :add(lump) => lump.cents
+      :cut(lump) => -lump.cents
+      :of_bid(percent) =>
+        percent.of(cost + amounts[..others].sum(), 1000 - thousandths_of_bid(@markups))
+    })
+  }
+
+  amounts
+}
+
+fn Model.bid_on(self, cost: Int) -> Int { cost + @amounts(cost).sum() }
 
 fn Model.play(edit self, step: Step) {
   match step {
@@ -448,6 +550,8 @@ fn Model.play(edit self, step: Step) {
     }
     :work(trade, action) => @act(trade, action)
     :lose(trade, loss, attempt) => @lose(trade, loss, attempt)
+    :mark(margin, charge) => @mark(margin, charge)
+    :unmark(margin) => @unmark(margin)
   }
 }
 
@@ -497,7 +601,63 @@ fn Model.status(self, trade: Trade) -> Text {
 fn Model.total(self) -> Int { @accepted.values().sum(work => work.total()) }
 
 fn Model.is_ready(self) -> Bool {
-  not @sessions.is_empty() and @sessions.all((trade, _) => @status(trade) == "current")
+  not @sessions.is_empty()
+    and @sessions.all((trade, _) => @status(trade) == "current")
+    and @bid_on(@total()) >= 0
+}
+
+fn Model.bid_if_refreshed(self) -> Text {
+  var cost = 0
+  for _, work in @accepted {
+    var refreshed = copy work
+    for topic, _ in work.seen { refreshed.seen[topic] = @right_answers(topic)[0] }
+    if not refreshed.is_priced() { return "unknown" }
+    cost += refreshed.total()
+  }
+
+  dollars(@bid_on(cost))
+}
+
+fn Model.markup_rows(self) -> List<Row> {
+  amounts = @amounts(@total())
+  var rows: List<Row> = [["Markup", "Basis", "Amount"]]
+  for at, marked in @listed() {
+    rows.push([marked.margin.name, marked.charge.text(), signed(amounts[at])])
+  }
+
+  rows.push(["Bid", dollars(@bid_on(@total()))])
+  if @sessions.any((trade, _) => @status(trade) == "STALE") {
+    rows.push(["If refreshed", @bid_if_refreshed()])
+  }
+
+  rows
+}
+
+fn Model.check_bid_form(self, summary: Str) {
+  if not @is_ready() {
+    reason = summary.cut_text("Not ready to seal: ").1 else panic("no reason in {summary}")
+    return expect_refusal("bid", reason.trim_suffix(".\n"))
+  }
+
+  trades = @sessions.keys()
+  costs = trades.map(trade => @accepted[trade].total())
+  weights = costs.map(cost => if @total() == 0 { 1 } else { cost })
+  bid = @bid_on(@total())
+  var prices = weights.map(weight => bid * weight / weights.sum())
+  var remainders = weights.map(weight => bid * weight % weights.sum())
+  while prices.sum() < bid {
+    at = remainders.find(remainders.max() else 0) else panic("there's a largest")
+    prices[at] += 1
+    remainders[at] = -1
+  }
+
+  var rows: List<Row> = [["Section", "Cost", "Markup", "Price"]]
+  for at, trade in trades {
+    rows.push([trade.name, dollars(costs[at]), signed(prices[at] - costs[at]), dollars(prices[at])])
+  }
+
+  rows.push(["Total", dollars(@total()), signed(bid - @total()), dollars(bid)])
+  expect rows_of(succeed("bid")) == rows
 }
 
 fn Model.check_summary(self) {
@@ -516,11 +676,19 @@ fn Model.check_summary(self) {
 
   expect rows[@sessions.size + 1] == ["Total", dollars(@total())]
   expect summary.ends_with("\nReady to seal.\n") == @is_ready()
+  if @markups.is_empty() {
+    expect not summary.contains("Markup") and not summary.contains("If refreshed")
+  } else {
+    expect rows_of(summary.split_text("\n\n").list()[1]) == @markup_rows()
+  }
+
+  @check_bid_form(summary)
 }
 
 fn Model.check_seal(self) {
-  expect run_command("seal {dollars(@total() + 1)}").exit_code == 1
-  expect run_command("seal {dollars(@total())}").exit_code == if @is_ready() { 0 } else { 1 }
+  total = @bid_on(@total()).abs()
+  expect run_command("seal {dollars(total + 1)}").exit_code == 1
+  expect run_command("seal {dollars(total)}").exit_code == if @is_ready() { 0 } else { 1 }
   if not @is_ready() { return }
 
   // A sealed bid needs no sessions.
@@ -532,6 +700,7 @@ fn Model.check_seal(self) {
     }
 
     expect succeed("summary") == summary
+    @check_bid_form(summary)
   }
 }
 
@@ -591,7 +760,7 @@ fn draw_step(edit rng: Rng) -> Step {
     :refresh,
     :submit,
   ])
-  match rng.below(104) {
+  match rng.below(122) {
     0..=24 => :buy(draw_news(edit rng))
     25..=31 => :import([draw_news(edit rng), draw_news(edit rng), draw_news(edit rng)])
     32..=36 => :open(trade)
@@ -603,8 +772,22 @@ fn draw_step(edit rng: Rng) -> Step {
     82..=95 => :work(trade, :submit)
     96..=98 => :work(trade, :discard)
     99 => :work(trade, :drop)
-    else => :lose(trade, pick(edit rng, Loss.all), attempt)
+    100..=103 => :lose(trade, pick(edit rng, Loss.all), attempt)
+    104..=117 => :mark(pick(edit rng, Margin.all), draw_charge(edit rng))
+    else => :unmark(pick(edit rng, Margin.all))
   }
+}
+
+fn draw_charge(edit rng: Rng) -> Charge {
+  percent = pick(edit rng, Percent.all)
+  lump = pick(edit rng, Lump.all)
+  pick<Charge>(edit rng, [
+    :of_cost(percent),
+    :of_subtotal(percent),
+    :add(lump),
+    :cut(lump),
+    :of_bid(percent),
+  ])
 }
 
 fn draw_lead(edit rng: Rng) -> Lead? { pick<Lead?>(edit rng, [none, 0, 1, 2]) }
@@ -626,5 +809,5 @@ test "long bid days go as the model says" with scenarios {
   set_time_limit(120s)
   day = each(0..20)
   var rng = random.new(u64(day))
-  play_day(List.filled_by(50, _ => draw_step(edit rng)), catches_up: day % 4 != 0)
+  play_day(List.filled_by(60, _ => draw_step(edit rng)), catches_up: day % 4 != 0)
 }
