@@ -3,11 +3,11 @@ import big
 import json { Json }
 import system
 import ./markups { Basis, Bid, Markups }
-import ./money { BigCents, Cents, big_amount_text }
+import ./money { BigCents, Cents, big_amount_text, widen }
 import ./names { Name }
 import ./prices { Prices, Update }
 import ./review { Review, review }
-import ./shares { spread }
+import ./shares { are_fair_prices, spread }
 import ./sheet { Sheet }
 
 // `session` numbers the file that has the section's work in progress.
@@ -248,7 +248,16 @@ pub fn Job.status(self, name: Name, revised: Set<Name>) -> Status {
   if revised.has(name) { :revising } else { :current }
 }
 
-fn Section.cost(self) -> Cents { @accepted?.total() else 0 }
+fn Section.cost(self) -> Cents {
+  claim result
+    == if @accepted is some(sheet) {
+      sheet.lines.values().sum(line => line.worth(sheet.readings))
+    } else {
+      0
+    }
+
+  @accepted?.total() else 0
+}
 
 // The cost: the sum of the sections as they were accepted.
 pub fn Job.total(self) -> Cents {
@@ -285,7 +294,7 @@ pub fn Job.obstacle(self, revised: Set<Name>) -> Refusal? {
     if status is not :current { return :not_current(name, status) }
   }
 
-  if @bid().total.negative { :below_zero } else { none }
+  if @bid().total.compare(widen(0)) < 0 { :below_zero } else { none }
 }
 
 spec fn Job.is_all_current(self) -> Bool {
@@ -316,6 +325,17 @@ pub fn Job.bid_form(self, revised: Set<Name>) -> List<FormRow> {
   claim succeeds == @is_ready(revised)
   claim if succeeds { result.sum(row => row.price.value()) == @marked_up_total() }
 
+  // Each section is listed in its turn, at its own cost and within a cent of its exact share.
+  claim if succeeds {
+    result.size == @sections.size and every at, row in result {
+      row.section == @sections.keys()[at] and row.cost == @sections.values()[at].cost()
+    }
+  }
+
+  claim if succeeds {
+    are_fair_prices(result.map(row => row.price), @marked_up_total(), result.map(row => row.cost))
+  }
+
   if @obstacle(revised) is some(refusal) { fail refusal }
 
   names = @sections.keys()
@@ -339,12 +359,12 @@ pub fn Job.seal(edit self, stated: BigCents, revised: Set<Name>) {
   if @obstacle(revised) is some(refusal) { fail refusal }
 
   total = @bid().total
-  if stated != total {
+  if stated.compare(total) != 0 {
     if @markups.bases.is_empty() { fail Refusal.wrong_total(stated, total) }
     fail Refusal.wrong_bid(stated, total)
   }
 
-  @sealed_total = SealedTotal { cents: total }
+  @sealed_total = SealedTotal { cents: stated }
 }
 
 // Only an edit of the saved file can make this false.
@@ -357,5 +377,6 @@ pub fn Job.is_seal_intact(self) -> Bool {
     }
 
   total = @sealed_total else return true
-  total.cents == @bid().total and @sections.all((name, _) => @status(name, Set()) is :current)
+  total.cents.compare(@bid().total) == 0
+    and @sections.all((name, _) => @status(name, Set()) is :current)
 }

@@ -149,6 +149,10 @@ pub fn Markups.apply_to(self, cost: Cents) -> Bid {
   claim result.total.value() == @bid_on(cost)
   claim result.adds_up_from(cost)
 
+  // Nothing is added unasked, and nothing but a cut takes the bid below cost.
+  claim if @bases.is_empty() { result.total.value() == cost }
+  claim if @bases.values().all(basis => basis is not :cut(_)) { result.total.value() >= cost }
+
   var bid = Bid { markups: [], total: widen(cost) }
   names = @bases.keys()
   bases = @bases.values()

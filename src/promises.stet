@@ -1,5 +1,7 @@
 // The spec's promises, as an estimator would put them. Nothing calls these: they're here to be
 // proved. `Job.submit` is proved to go by the same test, `Sheet.is_current`.
+import ./job { Job }
+import ./markups { Basis }
 import ./money { Figure }
 import ./names { Name }
 import ./prices { Prices, Question, Quote, Search, Update }
@@ -105,4 +107,19 @@ pub fn a_line_that_stays_unpriced_gives_no_figure(
 
   is_priced = sheet.lines[label].amount(sheet.refreshed(prices).readings) is not none
   is_priced or review(sheet, prices).costs().get(question) is not some(:known(_))
+}
+
+// `basis` is none if the markup is being removed.
+pub fn a_markup_makes_no_section_stale(
+  edit job: Job,
+  section: Name,
+  markup: Name,
+  basis: Basis?,
+) -> Bool {
+  proved require job.sections.has(section)
+  claim if succeeds { result }
+
+  status = job.status(section, Set())
+  if basis is some(set) { job.set_markup(markup, set) } else { job.remove_markup(markup) }
+  job.status(section, Set()) == status
 }
