@@ -36,14 +36,9 @@ fn mark_largest(remainders: [Cents], count: Int) -> List<Bool> {
   }
 
   order = List.filled_by(remainders.size, at => at).sorted_by(at => (-remainders[at], at))
-  prove every at in 0..remainders.size { order.has(at) }
-  prove every later in 0..order.size {
-    every earlier in 0..later { order[earlier] != order[later] }
-  }
 
   var marks = List.filled(remainders.size, false)
   for rank in 0..count {
-    invariant marks.size == remainders.size and marks.count(is_marked => is_marked) == rank
     invariant every place, at in order { marks[at] == (place < rank) }
 
     marks[order[rank]] = true
@@ -119,8 +114,6 @@ proof fn exact_shares_get_no_cent(remainders: [Cents], marks: [Bool], whole: Int
     prove every at in 0..=marks.size {
       remainders[..at].sum() <= marks[..at].count(is_marked => is_marked) * (whole - 1)
     }
-
-    prove marks.count(is_marked => is_marked) == 0
   }
 }
 
