@@ -66,6 +66,10 @@ for section in range(SECTIONS):
 
 import_rows(f"quote,m{m},6.9999,late," for m in range(MATERIALS))
 assert bidday("summary").count("from late") == MATERIALS
+bidday("markup", "double", "--of-cost", "100")
+refreshed = 2 * sum(cents(m, "6.9999") for m in range(MATERIALS))
+assert f"If refreshed {money(refreshed)} " in " ".join(bidday("summary").split())
+bidday("unmark", "double")
 assert bidday("submit", "s0", exit_code=1).count("from late") == LINES
 assert bidday("show", "s0").count("stale") == LINES
 assert bidday("prices").count("\n") == MATERIALS * (SUPPLIERS + 2)
