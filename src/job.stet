@@ -145,6 +145,9 @@ pub fn Job.set_markup(edit self, name: Name, basis: Basis) {
   claim succeeds == ((old @sealed_total) is none and (old @markups).has_room_for(name, basis))
   claim if succeeds { @markups.bases.get(name) == basis } else { identical(self, old self) }
   claim identical(self, Job { ..old self, markups: @markups })
+  claim every other: Name {
+    other == name or @markups.bases.get(other) == (old @markups).bases.get(other)
+  }
 
   @check_unsealed()
   @markups.set(name, basis)
@@ -154,6 +157,9 @@ pub fn Job.remove_markup(edit self, name: Name) {
   claim succeeds == ((old @sealed_total) is none and (old @markups).bases.has(name))
   claim if succeeds { not @markups.bases.has(name) } else { identical(self, old self) }
   claim identical(self, Job { ..old self, markups: @markups })
+  claim every other: Name {
+    other == name or @markups.bases.get(other) == (old @markups).bases.get(other)
+  }
 
   @check_unsealed()
   @markups.remove(name)
