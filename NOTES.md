@@ -2,7 +2,10 @@
 
 ## Open questions
 
-None.
+- Should one file be able to pull a supplier and then give its new quotes? Today it's refused. The
+  quotes would put the supplier back on offer, so the pull wouldn't be in force (rule 8), and a
+  leftover row could keep a supplier that backed out in the bid. Replacing a supplier's whole list
+  takes two imports. To allow it, rule 8 would have to say that a pull covers only earlier quotes.
 
 ## Rules that must always hold
 
@@ -22,6 +25,9 @@ None.
 10. The prices that `bid` prints add up to the bid, to the cent, and each is within a cent of its
     exact share.
 11. Changing a markup never makes a section stale or sends it back.
+12. After the `pull` command, that supplier has no quote on offer, and every other quote, rate and
+    quantity is as it was.
+13. `pull` never makes a section stale unless one of its searches found that supplier's quote.
 
 ## Other rules
 
@@ -46,6 +52,12 @@ None.
 - An import with two rows for one rate, one quantity, or one material and supplier is refused, even
   if they agree, and whether they're quotes or withdrawals. It exits with 2, and gives the lines of
   the first repeat and of the row that it repeats, counting the heading and any blank lines.
+  Two `pull` rows for one supplier are a repeat too.
+- An import that both pulls a supplier and has a quote from it is refused, in either order, since
+  one row would undo the other. It exits with 2, and gives the lines of the first such pair. If the
+  file also has a repeat, that's reported instead.
+- A file may withdraw a supplier's quote and then pull the rest. It's refused with 1 if that leaves
+  nothing to pull, or if the withdrawal comes after the pull.
 - A new quote that only ties the lowest price is no conflict. A search stands while the quote that
   it found is still on offer at that price, and none is cheaper.
 - In a tie, a new search takes the first in the list of quotes, and a refresh keeps its supplier.
