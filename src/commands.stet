@@ -32,6 +32,16 @@ fn update_prices(store: Store, update: Update) -> Text {
   reports.updated(update) + reports.new_names(new_names)
 }
 
+fn pull(store: Store, supplier: Name) -> Text {
+  materials = store.change((edit job) => {
+    quoted = job.prices.materials_quoted_by(supplier)
+    job.update(:pull(supplier))
+    quoted
+  })
+
+  reports.pulled(supplier, materials)
+}
+
 // The file is read before the lock is taken, since it may be a slow pipe.
 fn import_prices(store: Store, file: Path?) -> Text {
   // Every row of the file is in force in the job that's saved.
@@ -150,6 +160,7 @@ pub fn run(store: Store, command: Command) -> Text {
       | :quantity(_, _)
       | :quote(_, _, _, _)
       | :withdraw(_, _)
+      | :pull(_)
       | :import(_)
       | :open(_)
       | :submit(_)
@@ -173,6 +184,7 @@ pub fn run(store: Store, command: Command) -> Text {
     :quote(material, supplier, price, terms) =>
       update_prices(store, :quote(material, supplier, Quote { price, lead: terms.lead }))
     :withdraw(material, supplier) => update_prices(store, :withdraw(material, supplier))
+    :pull(supplier) => pull(store, supplier)
     :import(file) => import_prices(store, file.path())
     :prices => reports.price_list(store.load().prices)
     :open(section) => open(store, section)

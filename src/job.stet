@@ -55,6 +55,7 @@ pub Job is Json { is_saved = true }
 
 pub type Refusal =
   | no_quote(material: Name, supplier: Name)
+  | no_quotes(supplier: Name)
   | no_section(Name)
   | section_exists(Name)
   | never_accepted(Name)
@@ -71,6 +72,7 @@ pub Refusal is Shown {
   fn text(self) -> Text {
     match self {
       :no_quote(material, supplier) => "{supplier} has no quote for {material}"
+      :no_quotes(supplier) => "{supplier} has no quote on offer"
       :no_section(name) => "there's no section called {name}"
       :section_exists(name) => "there's already a section called {name}"
       :never_accepted(name) => "{name} has never been accepted"
@@ -126,8 +128,8 @@ pub fn Job.check_unsealed(self) {
 pub fn Job.update(edit self, update: Update) {
   claim fails
     == ((old @sealed_total) is not none
-      or update is :withdraw(material, supplier)
-        and (old @prices).quote(material, supplier) is none)
+      or update is :withdraw(material, supplier) and (old @prices).quote(material, supplier) is none
+      or update is :pull(pulled) and (old @prices).has_no_quote_from(pulled))
   claim if succeeds { @prices.follows(old @prices, update) } else { identical(self, old self) }
   claim identical(self, Job { ..old self, prices: @prices })
 
@@ -136,6 +138,10 @@ pub fn Job.update(edit self, update: Update) {
   // A mistyped withdrawal would leave the real quote on offer, so the buyer has to hear of it.
   if update is :withdraw(material, supplier) and @prices.find_quote(material, supplier) is none {
     fail Refusal.no_quote(material, supplier)
+  }
+
+  if update is :pull(supplier) and @prices.materials_quoted_by(supplier).is_empty() {
+    fail Refusal.no_quotes(supplier)
   }
 
   @prices.apply(update)

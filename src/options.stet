@@ -21,6 +21,7 @@ pub type Command =
   | quantity(item: Name, amount: Figure)  // set a measured quantity
   | quote(material: Name, supplier: Name, price: Figure, Terms)  // add or replace a quote
   | withdraw(material: Name, supplier: Name)  // take a quote off offer
+  | pull(supplier: Name)  // take all of a supplier's quotes off offer
   | import(file: cli.FileOrDash)  // make all the changes in a CSV file at once
   | prices  // list all rates, quantities and quotes, outside any session
   | open(section: Name)  // add a section to the bid, and start its pricing session

@@ -22,15 +22,21 @@ pub type Update =
   | quantity(item: Name, amount: Figure)
   | quote(material: Name, supplier: Name, quote: Quote)
   | withdraw(material: Name, supplier: Name)
+  | pull(supplier: Name)  // withdraws all of its quotes
 
 // What an update sets or withdraws. Of two updates to one subject, only the later is in force.
-pub type Subject = rate(Name) | quantity(Name) | quote(material: Name, supplier: Name)
+pub type Subject =
+  | rate(Name)
+  | quantity(Name)
+  | quote(material: Name, supplier: Name)
+  | supplier(Name)
 
 pub fn Update.subject(self) -> Subject {
   match self {
     :rate(material, _) => :rate(material)
     :quantity(item, _) => :quantity(item)
     :quote(material, supplier, _) | :withdraw(material, supplier) => :quote(material, supplier)
+    :pull(supplier) => :supplier(supplier)
   }
 }
 
@@ -50,6 +56,10 @@ pub fn Answer.value(self) -> Figure? {
 pub spec fn Prices.quote(self, material: Name, supplier: Name) -> Quote? {
   offers = try @quotes.get(material)
   offers.get(supplier)
+}
+
+pub spec fn Prices.has_no_quote_from(self, supplier: Name) -> Bool {
+  every material: Name { @quote(material, supplier) is none }
 }
 
 // The price at which a supplier meets a search, if it does.
@@ -123,6 +133,10 @@ pub fn Prices.find_quote(self, material: Name, supplier: Name) -> Quote? {
   offers.get(supplier)
 }
 
+pub fn Prices.materials_quoted_by(self, supplier: Name) -> List<Name> {
+  @quotes.filter_map((material, offers) => if offers.has(supplier) { material } else { none })
+}
+
 // Answers a question again. A supplier who was found before keeps its place in a tie.
 pub fn Prices.answer_again(self, question: Question, was: Answer) -> Answer {
   claim @bears_out(question, result)
@@ -158,13 +172,15 @@ pub fn Prices.new_names(self, updates: [Update]) -> Set<NewName> {
   Set.of(updates.filter_map(update => @new_name(update)))
 }
 
-// Whether an update is to the rate, the quantity or the quotes that a question is about.
+// Whether an update is to the rate, the quantity or the quotes that a question is about. A pull
+// may be to any material's quotes.
 pub spec fn Update.concerns(self, question: Question) -> Bool {
   match self {
     :rate(material, _) => question == :rate(material)
     :quantity(item, _) => question == :quantity(item)
     :quote(material, _, _) | :withdraw(material, _) =>
       question is :cheapest(search) and search.material == material
+    :pull(_) => question is :cheapest(_)
   }
 }
 
@@ -189,6 +205,7 @@ pub spec fn Prices.follows(self, earlier: Prices, update: Update) -> Bool {
       @quote(material, supplier) == match update {
         :quote(named, from, quote) if named == material and from == supplier => some(quote)
         :withdraw(named, from) if named == material and from == supplier => none
+        :pull(from) if from == supplier => none
         else => earlier.quote(material, supplier)
       }
     }
@@ -197,13 +214,14 @@ pub spec fn Prices.follows(self, earlier: Prices, update: Update) -> Bool {
   rates_follow and quantities_follow and quotes_follow
 }
 
-// These prices have what the update gave, or lack the quote that it withdrew.
+// These prices have what the update gave, or lack the quotes that it withdrew.
 pub spec fn Prices.has_in_force(self, update: Update) -> Bool {
   match update {
     :rate(material, price) => @rates.get(material) == price
     :quantity(item, amount) => @quantities.get(item) == amount
     :quote(material, supplier, quote) => @quote(material, supplier) == quote
     :withdraw(material, supplier) => @quote(material, supplier) is none
+    :pull(supplier) => @has_no_quote_from(supplier)
   }
 }
 
@@ -225,5 +243,6 @@ pub fn Prices.apply(edit self, update: Update) {
     :withdraw(material, supplier) => if edit @quotes.get(material) is some(offers) {
       offers.swap_remove(supplier)
     }
+    :pull(supplier) => for _, edit offers in @quotes { offers.swap_remove(supplier) }
   }
 }

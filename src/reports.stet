@@ -23,10 +23,16 @@ fn update_row(update: Update) -> List<Text> {
       ["quote", "{material}", price_text(quote.price), "from {supplier}{lead}"]
     }
     :withdraw(material, supplier) => ["quote", "{material}", "withdrawn", "by {supplier}"]
+    :pull(_) => panic("a pull is reported as its withdrawals")
   }
 }
 
 pub fn updated(update: Update) -> Text { "Saved: {update_row(update).join(" ")}\n" }
+
+// The materials are in the order of the price list.
+pub fn pulled(supplier: Name, materials: [Name]) -> Text {
+  materials.sorted().map(material => updated(:withdraw(material, supplier))).join("")
+}
 
 fn new_name_text(new_name: NewName) -> Text {
   match new_name {
