@@ -54,8 +54,8 @@
   the first repeat and of the row that it repeats, counting the heading and any blank lines.
   Two `pull` rows for one supplier are a repeat too.
 - An import that both pulls a supplier and has a quote from it is refused, in either order, since
-  one row would undo the other. It exits with 2, and gives the lines of the first such pair. If the
-  file also has a repeat, that's reported instead.
+  one row would undo the other. It exits with 2, and gives the lines of the first such quote and of
+  its pull. If the file also has a repeat, that's reported instead.
 - A file may withdraw a supplier's quote and then pull the rest. It's refused with 1 if that leaves
   nothing to pull, or if the withdrawal comes after the pull.
 - A new quote that only ties the lowest price is no conflict. A search stands while the quote that

@@ -1097,3 +1097,51 @@ test "a pull and other work at once act as if one came first" with scenarios {
 test "whatever fails, all of a supplier's quotes are pulled or none" with scenarios {
   with_three_searches(() => check_all_or_nothing("pull acme", reads: ["prices"]))
 }
+
+fn import_rows(rows: Str) -> CommandResult {
+  run_command("import -", input: "kind,name,value,supplier,lead\n{rows}")
+}
+
+test "a pull in an import is one change, and is made with the others or not at all" with scenarios {
+  with_three_searches(() => {
+    expect import_rows("rate,ready-mix,151,,\npull,,,Birch,\nquote,rebar,1.15,cole,3\n")
+      == CommandResult { exit_code: 0, stdout: "Saved 3 changes.\n" }
+    expect import_rows("pull,,,acme,\npull,,,dale,\n") == complaint(1, "dale has no quote on offer")
+    expect import_rows("pull,rebar,,acme,\n") == complaint(
+      2,
+      "nothing was imported: a pull needs a supplier, and has no name, value or lead time, on line 2",
+    )
+    expect bidday("prices") == """
+      rate   ready-mix  151.00
+      quote  mesh         4.00  from acme
+      quote  plywood     40.00  from acme
+      quote  rebar        1.10  from acme in 5 days
+      quote  rebar        1.15  from cole in 3 days
+      quote  rebar        1.30  from acme rush in 1 day
+
+      """
+  })
+}
+
+test "an import doesn't count a quote as saved and then pull it" with scenarios {
+  with_prices(() => {
+    saved = read_file("job.json")
+    expect import_rows("quote,mesh,4,acme,\npull,,,acme,\n") == complaint(
+      2,
+      "nothing was imported: line 3 pulls acme, but line 2 is a quote from it: "
+        + "remove one, or import the pull first in a file of its own",
+    )
+    expect read_file("job.json") == saved
+  })
+}
+
+test "a pull in an import takes what the rows above it have left" with scenarios {
+  with_three_searches(() => {
+    expect import_rows("pull,,,acme,\nwithdraw,mesh,,acme,\n")
+      == complaint(1, "acme has no quote for mesh")
+    expect import_rows("withdraw,rebar,,acme rush,\npull,,,acme rush,\n")
+      == complaint(1, "acme rush has no quote on offer")
+    expect import_rows("withdraw,mesh,,acme,\npull,,,acme,\n").stdout == "Saved 2 changes.\n"
+    expect run_command("pull acme") == complaint(1, "acme has no quote on offer")
+  })
+}

@@ -1,4 +1,4 @@
-import ./samples { quantity, quote, rate, withdraw }
+import ./samples { pull, quantity, quote, rate, withdraw }
 
 const header = "kind,name,value,supplier,lead\n"
 
@@ -9,12 +9,14 @@ test "each kind of row is read" {
     quote,rebar,1.1,"Acme, Inc.",5
     ,,,,
     withdraw,rebar,,birch,
+    pull, ,,Cole,
     """
   expect parse("{header}{rows}") == [
     rate("ready-mix", 142.5),
     quantity("slab", 120),
     quote("rebar", "acme, inc.", 1.1, lead: 5),
     withdraw("rebar", "birch"),
+    pull("cole"),
   ]
 }
 
@@ -30,6 +32,12 @@ test "a bad row is reported by its line" {
     "quote,sand,1,,",
     "quote,sand,1,pit,-1",
     "withdraw,sand,1,pit,",
+    "withdraw,,,pit,",
+    "pull,,,,",
+    "pull,pit,,,",
+    "pull,sand,,pit,",
+    "pull,,1,pit,",
+    "pull,,,pit,0",
   )
   _ = parse("{header}rate,lime,1,,\n{row}\n") catch e {
     expect e.reason.contains("line 3")
@@ -52,6 +60,7 @@ test "two rows for one thing are refused, even if they agree" {
     ("quote,sand,1,pit,", "withdraw,sand,,pit,"),
     ("withdraw,sand,,pit,", "quote,sand,1,pit,"),
     ("withdraw,sand,,pit,", "withdraw,sand,,pit,"),
+    ("pull,,,pit,", "pull,,,PIT,"),
   )
   expect refusal("{header}{first}\n{second}\n").starts_with("line 3 repeats line 2:")
 }
@@ -64,6 +73,30 @@ test "rows that share just a name or a supplier aren't repeats" {
     quote,sand,1,pit rush,
     quote,pit,1,sand,
     withdraw,lime,,pit,
+    """
+  expect parse("{header}{rows}").size == 6
+}
+
+test "a row that isn't a pull still needs a name" {
+  expect refusal("{header}rate,,1,,\n") == "name: must be a name, on one line, on line 2"
+  expect refusal("kind,value,supplier,lead\npull,,pit,\n").contains("no column")
+}
+
+test "a pull and a quote from that supplier are refused, in either order" {
+  expect refusal("{header}quote,sand,1,pit,\n\nquote,lime,1,pit,\npull,,,PIT,\n")
+    .starts_with("line 5 pulls pit, but line 2 is a quote from it:")
+  expect refusal("{header}pull,,,pit,\nrate,sand,1,,\nquote,sand,1,Pit,\n")
+    .starts_with("line 2 pulls pit, but line 4 is a quote from it:")
+}
+
+test "a pull may stand beside any row that leaves it in force" {
+  rows = """
+    withdraw,lime,,pit,
+    pull,,,pit,
+    pull,,,quarry,
+    quote,sand,1,pit rush,
+    quote,pit,1,sand,
+    rate,pit,1,,
     """
   expect parse("{header}{rows}").size == 6
 }

@@ -18,6 +18,8 @@ pub fn withdraw(material: Str, supplier: Str) -> Update {
   :withdraw(name(material), name(supplier))
 }
 
+pub fn pull(supplier: Str) -> Update { :pull(name(supplier)) }
+
 pub fn cheapest(material: Str, within: Days? = none) -> Question {
   :cheapest(Search { material: name(material), within })
 }
