@@ -29,6 +29,7 @@ type News =
   | area(Dollars)
   | quote(Material, Supplier, Dollars, Lead?)
   | withdraw(Material, Supplier)
+  | pull(Supplier)
 
 type Action =
   | look(Topic)
@@ -278,7 +279,7 @@ fn Model.remove_offer(edit self, material: Material, supplier: Supplier) -> Bool
   @offers.size < count
 }
 
-// Returns false for the withdrawal of a quote that isn't there.
+// Returns false for a withdrawal or a pull that finds no quote.
 fn Model.hear(edit self, news: News) -> Bool {
   match news {
     :rate(material, price) => @rates[material] = price
@@ -288,6 +289,10 @@ fn Model.hear(edit self, news: News) -> Bool {
       @offers.push(Offer { material, supplier, price, lead })
     }
     :withdraw(material, supplier) => return @remove_offer(material, supplier)
+    :pull(supplier) => {
+      if not @offers.any(offer => offer.supplier == supplier) { return false }
+      @offers.retain(offer => offer.supplier != supplier)
+    }
   }
 
   true
@@ -300,6 +305,7 @@ fn News.command(self) -> Text {
     :quote(material, supplier, price, lead) =>
       "quote {material.name} {supplier.name} {price}{deadline("--lead", lead)}"
     :withdraw(material, supplier) => "withdraw {material.name} {supplier.name}"
+    :pull(supplier) => "pull {supplier.name}"
   }
 }
 
@@ -310,6 +316,7 @@ fn News.csv(self) -> Text {
     :quote(material, supplier, price, lead) =>
       "quote,{material.name},{price},{supplier.name},{lead.map(days => "{days}") else ""}\n"
     :withdraw(material, supplier) => "withdraw,{material.name},,{supplier.name},\n"
+    :pull(supplier) => "pull,,,{supplier.name},\n"
   }
 }
 
@@ -321,7 +328,7 @@ fn Model.warnings(self, batch: [News]) -> Text {
       :rate(material, _) => ("rate {material.name}", Topic.rate(material))
       :area(_) => ("quantity area", Topic.area)
       :quote(material, _, _, _) => ("quote {material.name}", Topic.cheapest(material, none))
-      :withdraw(_, _) => continue
+      :withdraw(_, _) | :pull(_) => continue
     }
 
     if @right_answers(topic)[0].value is none { lines.push_unique("New name: {words}\n") }
@@ -332,9 +339,19 @@ fn Model.warnings(self, batch: [News]) -> Text {
 
 fn Model.buy(edit self, news: News) {
   warnings = @warnings([news])
+  offers = @offers.sorted_by(offer => offer.material.name)
   if not @hear(news) { return expect_refusal(news.command(), "no quote") }
 
-  expect succeed(news.command()).cut('\n').1 == warnings
+  printed = succeed(news.command())
+  if news is :pull(supplier) {
+    expect printed
+      == offers
+        .filter(offer => offer.supplier == supplier)
+        .map(offer => "Saved: quote {offer.material.name} withdrawn by {supplier.name}\n")
+        .join("")
+  } else {
+    expect printed.cut('\n').1 == warnings
+  }
 }
 
 fn News.subject(self) -> Text {
@@ -343,6 +360,7 @@ fn News.subject(self) -> Text {
     :area(_) => "area"
     :quote(material, supplier, _, _) | :withdraw(material, supplier) =>
       "{material.name} from {supplier.name}"
+    :pull(supplier) => "all from {supplier.name}"
   }
 }
 
@@ -361,12 +379,21 @@ fn Model.import(edit self, batch: [News]) {
     return
   }
 
+  for at, news in batch {
+    :quote(_, supplier, _, _) = news else continue
+    pull = batch.find(:pull(supplier)) else continue
+    expect outcome.exit_code == 2 and outcome.stdout == ""
+    expect outcome.stderr.contains("line {pull + 2} pulls {supplier.name}, but line {at + 2} ")
+    return
+  }
+
   if not is_valid {
     expect outcome.exit_code == 1 and outcome.stdout == ""
     return
   }
 
-  expect outcome.exit_code == 0 and outcome.stdout.cut('\n').1 == @warnings(batch)
+  count = batch.size.with_noun("change", "changes")
+  expect outcome.exit_code == 0 and outcome.stdout == "Saved {count}.\n{@warnings(batch)}"
   self = imported
 }
 
@@ -796,10 +823,11 @@ fn draw_news(edit rng: Rng) -> News {
   material = pick(edit rng, Material.all)
   supplier = pick(edit rng, Supplier.all)
   figure = pick<Dollars>(edit rng, [1, 2, 3])
-  match rng.below(7) {
+  match rng.below(8) {
     0..=1 => :rate(material, figure)
     2 => :area(figure)
     3 => :withdraw(material, supplier)
+    4 => :pull(supplier)
     else => :quote(material, supplier, figure, draw_lead(edit rng))
   }
 }
