@@ -33,6 +33,13 @@ fn update_prices(store: Store, update: Update) -> Text {
 }
 
 fn pull(store: Store, supplier: Name) -> Text {
+  claim before Store.save_job(_, saved) {
+    saved.prices.has_no_quote_from(supplier)
+      and last Store.load returned job
+      and saved.prices.follows(job.prices, :pull(supplier))
+      and identical(saved.sections, job.sections)
+  }
+
   materials = store.change((edit job) => {
     quoted = job.prices.materials_quoted_by(supplier)
     job.update(:pull(supplier))

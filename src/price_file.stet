@@ -81,10 +81,18 @@ fn first_clash(updates: [Update]) -> Clash? {
 
   var pulls = Map<Name, Size>()
   for at, update in updates {
+    invariant every done in 0..at {
+      if updates[done] is :pull(supplier) { pulls.has(supplier) }
+    }
+
     if update is :pull(supplier) { pulls[supplier] = at }
   }
 
   for at, update in updates {
+    invariant every done in 0..at {
+      if updates[done] is :quote(_, supplier, _) { not pulls.has(supplier) }
+    }
+
     if update is :quote(_, supplier, _) and pulls.get(supplier) is some(pull) {
       return Clash { supplier, pull, quote: at }
     }

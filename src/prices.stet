@@ -134,6 +134,10 @@ pub fn Prices.find_quote(self, material: Name, supplier: Name) -> Quote? {
 }
 
 pub fn Prices.materials_quoted_by(self, supplier: Name) -> List<Name> {
+  claim every material: Name {
+    result.has(material) == (@quote(material, supplier) is not none)
+  }
+
   @quotes.filter_map((material, offers) => if offers.has(supplier) { material } else { none })
 }
 

@@ -77,6 +77,37 @@ pub fn losing_the_chosen_quote_is_a_conflict(
   not sheet.is_current(prices)
 }
 
+pub fn a_pull_spares_a_section_that_found_others(
+  sheet: Sheet,
+  edit prices: Prices,
+  supplier: Name,
+) -> Bool {
+  proved require sheet.is_current(prices)
+  proved require every _, seen in sheet.readings {
+    not (seen is :offer(chosen, _) and chosen == supplier)
+  }
+
+  claim result
+
+  prices.apply(:pull(supplier))
+  sheet.is_current(prices)
+}
+
+// No section goes into the bid on the price of a supplier that has backed out.
+pub fn pulling_the_chosen_supplier_is_a_conflict(
+  sheet: Sheet,
+  edit prices: Prices,
+  search: Search,
+  supplier: Name,
+) -> Bool {
+  proved require sheet.readings.get(:cheapest(search)) is some(:offer(chosen, _))
+    and chosen == supplier
+  claim result
+
+  prices.apply(:pull(supplier))
+  not sheet.is_current(prices)
+}
+
 // A rival's quote doesn't alter a search unless it's both cheaper and in time.
 pub fn a_quote_that_loses_is_no_conflict(
   edit prices: Prices,
