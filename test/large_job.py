@@ -9,6 +9,7 @@ from fractions import Fraction
 
 MATERIALS = 20_000
 SUPPLIERS = 5
+PULLS = 100
 SECTIONS = 10
 LINES = MATERIALS // SECTIONS
 
@@ -63,6 +64,16 @@ for section in range(SECTIONS):
     bidday("refresh", f"s{section}")
     total = sum(cents(m, "7.1255") for m in materials_of(section))
     assert bidday("submit", f"s{section}") == f"Accepted s{section} at {money(total)}.\n"
+
+# Nobody's search found s3 or s4, so pulling them leaves every section current.
+pulled = "".join(f"Saved: quote {name} withdrawn by s4\n" for name in sorted(f"m{m}" for m in range(MATERIALS)))
+assert bidday("pull", "S4") == pulled
+assert f"line {len(rows) + 2} pulls s3, but" in import_rows(rows + ["pull,,,s3,"], exit_code=2)
+import_rows(f"quote,m{m},99,small {m % PULLS}," for m in range(MATERIALS))
+assert import_rows(["pull,,,s3,"] + [f"pull,,,small {s}," for s in range(PULLS)]) == f"Saved {PULLS + 1} changes.\n"
+assert bidday("summary").endswith("Ready to seal.\n")
+assert bidday("prices").count("\n") == MATERIALS * (SUPPLIERS - 1)
+import_rows(row for row in rows if ",s3," in row or ",s4," in row)
 
 import_rows(f"quote,m{m},6.9999,late," for m in range(MATERIALS))
 assert bidday("summary").count("from late") == MATERIALS
