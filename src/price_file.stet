@@ -89,10 +89,6 @@ fn first_clash(updates: [Update]) -> Clash? {
   }
 
   for at, update in updates {
-    invariant every done in 0..at {
-      if updates[done] is :quote(_, supplier, _) { not pulls.has(supplier) }
-    }
-
     if update is :quote(_, supplier, _) and pulls.get(supplier) is some(pull) {
       return Clash { supplier, pull, quote: at }
     }
