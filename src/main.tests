@@ -603,6 +603,17 @@ test "whatever fails, a section is opened empty or not at all" with scenarios {
   with_bid(() => check_all_or_nothing("open roof", reads: ["summary", "show roof"]))
 }
 
+test "a job whose session numbers have run out is reported as damaged" with scenarios {
+  last = Int.max_value() - each(0, 1)
+  job = pump_job.replace(`"last_session":1`, `"last_session":` + "{last}")
+  with_job(job, () => {
+    write_file("session-{Int.max_value()}.json", "")
+    expect run_command("open floors")
+      == complaint(3, "job.json is damaged: its last_session is too large")
+    expect read_file("job.json") == job
+  })
+}
+
 test "a job that's started over has none of the last job's lines" with scenarios {
   with_bid(() => {
     main_host().run_function(() => io.rename("job.json", "last-week.json"))
