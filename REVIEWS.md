@@ -53,3 +53,79 @@ otherwise, each starts with `quote rebar acme 1.10` and an accepted section `s`,
    same. Renaming the supplier throughout went unreported.
 10. **Many `pull` rows hold up the other buyers.** With 20,000 materials and 20,000 `pull` rows,
     another buyer waited 2.7 seconds. README.md's 11 seconds would be past the default `--wait`.
+
+## 2027-01-07, a second review, at d4ee113
+
+**Two bugs found.** Both are in how the shared folder is used, and neither is an everyday case.
+
+### Bug 1. Swapping the folder during a save overwrites another job, even a sealed one
+
+**Input.** Job `a` has `concrete` accepted at 900.00. Job `b` has `roof` accepted at 5,000.00, and is
+sealed. The team reaches the current job through a link, which is moved on while a buyer saves:
+
+```sh
+for c in init "open concrete" "line concrete l --price 900" "submit concrete"; do bidday -j a $c; done
+for c in init "open roof" "line roof l --price 5000" "submit roof" "seal 5000"; do bidday -j b $c; done
+ln -s a today
+strace -o /dev/null -e inject=preadv2:delay_exit=1s bidday -j today rate rebar 2 &  # a slow read
+sleep 0.5; ln -sfn b today; wait
+bidday -j b summary; bidday -j a prices
+```
+
+**Right answer.** The rate is saved in `a`, or the command is refused. Either way `b` is still sealed
+at 5,000.00: nothing in a sealed bid changes, and saved work is never lost (NOTES.md, rules 5 and 6).
+
+**What it did.** It printed `Saved: rate rebar 2.00`, with no warning. `b` is now an unsealed copy of
+`a`, with that rate: its summary lists only `concrete`, and `show roof` says that there's no such
+section. Its own job.json, with its seal, prices and markups, is gone. `a` never got the rate.
+
+- It needs no link. `mv today old; mv b today`, as in putting a copy of the folder in place, does it.
+- Sessions are hit too. With `b` unsealed, and a swap during `line concrete pump --price 50`, the
+  session of `roof` became the lines of `concrete`, and its unsubmitted 700.00 line was lost.
+- It needs no strace, but the swap has to fall within the command, which took 2 to 60 ms here. I
+  swapped at a random moment of `rate`, 200 times for each size of `a`. `b` was overwritten twice
+  with no quotes, 113 times with 5,000 quotes, and 159 times with 100,000.
+- A command that was run from inside the folder, with no `--job`, saved in the right job.
+
+### Bug 2. In a folder that's shared by an ACL, a read-only group can change the prices
+
+**Input.** The folder's group, `staff`, may only read it. The estimators are let in by an ACL, with
+no default ACL. I set it by `setxattr`, as this machine has no `setfacl`, but it comes to:
+
+```sh
+mkdir -m 2750 school; chgrp staff school; setfacl -m g:estimators:rwx school
+bidday -j school init; bidday -j school rate rebar 1.10
+```
+
+**Right answer.** New files "are as open as the folder is" (NOTES.md), so `staff` can't write them
+and the estimators can. If that can't be done, `init` could refuse, as it does a sticky folder.
+
+**What it did.** `init` succeeded. job.json, the sessions and both lock files are made with mode 660,
+group `staff` and no ACL, which gets both groups wrong:
+
+- `staff` can't create a file in the folder, but could overwrite job.json in place, and `prices` then
+  gave rebar at 0.10. With the same folder and no ACL, that write was denied.
+- The estimators can write to the folder, but `prices` and `rate` both fail with "access is denied".
+
+With a matching default ACL, the files' ACLs were right. I had no second account, so I gave the files
+another owner, and ran with root's permission overrides dropped, so that the kernel judged by group.
+
+### What else I tried, and found nothing wrong with
+
+- Upgrades: 300 random jobs that five earlier versions saved, 117 of them sealed. `prices`, `summary`
+  and `show` gave the same answers, but for the never-edited sections that NOTES.md warns of.
+- SIGINT, SIGTERM and SIGHUP half-way through a piped import, and while waiting for the lock. Imports
+  from a slow FIFO and a non-blocking pipe. Closed streams, a full output and a file size limit.
+- `watch` beside a file that's written without pause, and after a stop during 60,000 file events.
+- The line numbers of repeats and pull clashes, with 13 kinds of blank row and three line endings.
+- Numbers such as `1e3`, `.5`, `-0` and `1.00005`, the largest `--lead`, a `--wait` of 292 years, names
+  such as `null`, `help` and `-h`, and `--job` paths with links, `/./`, `..` or bytes that aren't UTF-8.
+- Which supplier wins a tie among 300, after each of 200 pulls, withdrawals and new quotes.
+
+I didn't try NFS or SMB, and didn't go over what README.md calls proved.
+
+### One more gap for the owner to decide
+
+11. **Anyone who can read the folder can stop every save.** With job.lock opened only for reading and
+    given a shared `flock`, `rate` gave up with "another command still has the folder locked". It
+    doesn't say who has it. In a folder of mode 755 or 775, that's any user of the machine.
