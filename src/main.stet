@@ -1,8 +1,12 @@
 // bidday: reads the command line, runs the command, and turns its outcome into an exit code.
 import cli
+import file_changes { PendingFile }
+import file_details
+import file_watch
 import io
 import settings
-import system
+import system { Disk }
+import unix { FileControl }
 import ./commands
 import ./folder { Sticky }
 import ./job { Refusal, Returned }
@@ -23,6 +27,30 @@ claim never uses files except [
   Store.start_session,
   store.try_lock_session,
   Store.lock,
+]
+
+// A command opens one folder, and reaches the job's files only through a folder that's open, since
+// a path may lead to another job by the next time that it's used.
+claim before io.Folder.open_to_edit(_) { not io.Folder.open_to_edit called }
+claim never uses files except [
+  io.Folder.open_to_edit,
+  io.Folder.exists,
+  io.Folder.read,
+  io.Folder.open_to_write,
+  file_changes.with_uncommitted_file_in,
+  // These work on what's already open.
+  file_details.metadata_of,
+  io.File.lock,
+  Disk.lock,
+  Disk.write_at,
+  FileControl.chown_in,
+  PendingFile.commit,
+  // These take a path: to make a new job's folder, to read a CSV file, and to wake `watch`.
+  io.make_folders,
+  io.reader_or_stdin,
+  io.Reader.read_all,
+  file_watch.watch_tree_filtered,
+  file_watch.TreeWatch.next_skipping,
 ]
 
 // Once a command has read that the bid is sealed, it saves neither the job nor a session.

@@ -3,7 +3,10 @@
 import file_details
 import io
 import sim
-import server/scenarios { CommandResult, main_host, read_file, run_command, write_file }
+import tasks
+import server/scenarios {
+  CommandResult, main_host, read_file, run_command, start_command, write_file,
+}
 import ./main as program
 
 type Swap = moved_link | moved_folders
@@ -60,6 +63,18 @@ fn Swap.make(self) {
   })
 }
 
+fn Swap.jobs(self, is_made: Bool) -> Jobs {
+  (first, second) = @folders(is_made)
+  Jobs { first: files_in(first), second: files_in(second) }
+}
+
+// Returns how the command ends on the first job or the second, with no swap while it runs.
+fn Swap.undisturbed(self, jobs: Jobs, command: Str, is_made: Bool) -> Ending {
+  @prepare(jobs)
+  if is_made { @make() }
+  Ending { printed: run_command("-j today {command}"), jobs: @jobs(is_made) }
+}
+
 // Returns how the command ends when the swap comes before its first file operation, its second, and
 // so on.
 fn Swap.endings(self, jobs: Jobs, command: Str) -> List<Ending> {
@@ -74,12 +89,7 @@ fn Swap.endings(self, jobs: Jobs, command: Str) -> List<Ending> {
     )
 
     if swapped is none { return endings }
-
-    (first, second) = @folders(true)
-    endings.push(Ending {
-      printed,
-      jobs: Jobs { first: files_in(first), second: files_in(second) },
-    })
+    endings.push(Ending { printed, jobs: @jobs(true) })
   }
 }
 
@@ -113,5 +123,114 @@ test "a line doesn't replace another job's session when the folders are swapped"
     for ending in Swap.moved_folders.endings(jobs, "line concrete pump --price 50") {
       expect ending.jobs.second == jobs.second
     }
+  })
+}
+
+// A command that has started on the first job has to stay there.
+fn check_keeps_to_one_job(swap: Swap, jobs: Jobs, command: Str) {
+  on_first = swap.undisturbed(jobs, command, false)
+  on_second = swap.undisturbed(jobs, command, true)
+  expect on_first.printed.exit_code == 0 and on_first != on_second
+
+  endings = swap.endings(jobs, command)
+  started = endings.find(on_first) else panic("{command} never kept to the first job")
+  for at, ending in endings {
+    expect ending == if at < started { on_second } else { on_first }
+  }
+}
+
+// Two jobs with the same names in them, so that a command could go a long way on a mix of the two.
+fn job_at(price: Int) -> List<Text> {
+  [
+    "init",
+    "rate sand {price}",
+    "quote lime acme {price}",
+    "markup fee --add {price}",
+    "open walls",
+    "line walls base --price {price}",
+    "look walls cheapest lime",
+    "submit walls",
+  ]
+}
+
+test "every command works on one job from start to finish" with scenarios {
+  (before, command) = each<(List<Text>, Text)>(
+    ([], "rate sand 5"),
+    ([], "quantity area 5"),
+    ([], "quote lime birch 5"),
+    ([], "withdraw lime acme"),
+    ([], "pull acme"),
+    ([], "import new.csv"),
+    ([], "prices"),
+    ([], "open floors"),
+    ([], "look walls rate sand"),
+    ([], "line walls trim --rate sand"),
+    ([], "remove walls base"),
+    ([], "forget walls cheapest lime"),
+    (["rate sand 7", "look walls rate sand", "rate sand 8"], "show walls"),
+    (["line walls trim --price 7"], "submit walls"),
+    (["quote lime acme 7"], "refresh walls"),
+    (["line walls trim --price 7"], "discard walls"),
+    ([], "drop walls"),
+    ([], "markup tax --add 5"),
+    ([], "unmark fee"),
+    ([], "summary"),
+    (["seal 2"], "watch"),
+    ([], "bid"),
+    ([], "seal 2"),
+  )
+  swap = each(Swap.all)
+  scenarios.run(program.main, autostart: false, () => {
+    write_file("new.csv", "kind,name,value,supplier,lead\nrate,sand,5,,\n")
+    second = job_at(2) + if command == "watch" { ["seal 4"] } else { [] }
+    jobs = Jobs { first: job_after(job_at(1) + before), second: job_after(second) }
+    check_keeps_to_one_job(swap, jobs, command)
+  })
+}
+
+test "a job, its locks and its first session are made in one folder" with scenarios {
+  swap = each(Swap.all)
+  scenarios.run(program.main, autostart: false, () => {
+    check_keeps_to_one_job(swap, Jobs { first: [], second: [] }, "init")
+    started = job_after(["init"])
+    check_keeps_to_one_job(swap, Jobs { first: started, second: started }, "open walls")
+  })
+}
+
+test "an import that waits for its file stays on the job that it started on" with scenarios {
+  swap = each(Swap.all)
+  scenarios.run(program.main, autostart: false, () => {
+    jobs = Jobs { first: job_after(concrete), second: job_after(roof) }
+    rated = job_after(concrete + ["rate rebar 2"])
+    swap.prepare(jobs)
+    buyer = start_command("-j today import -")
+    _ = tasks.sleep(1s)
+    swap.make()
+    buyer.type_text("kind,name,value,supplier,lead\nrate,rebar,2,,\n")
+    buyer.close_input()
+    expect buyer.wait_for_exit(1s) == 0
+    expect swap.jobs(true) == Jobs { ..jobs, first: rated }
+  })
+}
+
+test "a watch never goes on to another job" with scenarios {
+  swap = each(Swap.all)
+  scenarios.run(program.main, autostart: false, () => {
+    swap.prepare(Jobs { first: job_after(concrete), second: job_after(roof + ["seal 5000"]) })
+    var expected = "\n{run_command("-j today summary").stdout}"
+    watcher = start_command("-j today watch")
+    _ = tasks.sleep(1s)
+    swap.make()
+    _ = tasks.sleep(12s)
+    expect run_command("-j a seal 900").exit_code == 0
+    match swap {
+      :moved_link => {
+        expected += "\n{run_command("-j a summary").stdout}"
+        expect watcher.wait_for_exit(1s) == 0
+      }
+      :moved_folders => expect watcher.wait_for_exit(1s) == 3
+    }
+
+    expect watcher.stdout() == expected
   })
 }
