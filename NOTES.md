@@ -28,6 +28,7 @@
 12. After the `pull` command, that supplier has no quote on offer, and every other quote, rate and
     quantity is as it was.
 13. `pull` never makes a section stale unless one of its searches found that supplier's quote.
+14. A command never saves what it read from one job into another.
 
 ## Other rules
 
@@ -105,7 +106,9 @@
   already there keeps its group and mode, so in a folder of mode 770 that user can't save it.
 - `init` refuses a sticky folder that others can write to, such as one of mode 3770, since nobody
   could save a colleague's file there. If a job is already in one, a save that's denied says why.
-- Links that lead out of the folder aren't followed.
+- A command keeps to the folder that it opened when it started, even if that's moved or a link to it
+  is moved on. So does `watch`, though it exits with 3 if the folder itself is moved.
+- A job's file can't be a link, wherever that leads. A command that needs the file exits with 3.
 - A new section starts empty, even if job.json was started over or restored from a backup. Session
   files that a dropped section or an earlier job left behind stay in the folder, untouched.
 - Sessions are matched to sections by number, so a job.json that's copied in from another folder

@@ -145,7 +145,7 @@ fn seal(store: Store, total: BigCents) -> Text {
   "Sealed at {big_amount_text(total)}.\n"
 }
 
-pub fn run(store: Store, command: Command) -> Text {
+pub fn run(path: Path, wait: Duration, command: Command) -> Text {
   // Pricing and reading never take the folder's lock.
   claim if command is :look(_, _)
       | :line(_, _, _)
@@ -184,6 +184,7 @@ pub fn run(store: Store, command: Command) -> Text {
     :prices | :show(_, _) | :summary | :watch | :bid => folder.save never called
   }
 
+  store = Store.open(path, wait, create: command is :init)
   match command {
     :init => init(store)
     :rate(material, price) => update_prices(store, :rate(material, price))
@@ -207,7 +208,7 @@ pub fn run(store: Store, command: Command) -> Text {
     :markup(name, marking) => set_markup(store, name, marking.basis())
     :unmark(name) => remove_markup(store, name)
     :summary => summary(store)
-    :watch => watch.until_sealed(store)
+    :watch => watch.until_sealed(store, path)
     :bid => bid(store)
     :seal(total) => seal(store, total.cents)
   }

@@ -17,31 +17,30 @@ pub Sticky is Shown {
 fn is_sticky(folder: Metadata) -> Bool { (folder.mode & 0o1000) != 0 }
 
 // Fails if the folder lets colleagues write to it, but wouldn't let them save.
-pub fn check_shareable(path: Path) {
-  folder = file_details.metadata_of(io.Folder.open_to_read(path))
-  if is_sticky(folder) and (folder.mode & 0o022) != 0 { fail Sticky {} }
+pub fn check_shareable(folder: io.Folder) {
+  access = file_details.metadata_of(folder)
+  if is_sticky(access) and (access.mode & 0o022) != 0 { fail Sticky {} }
 }
 
 // Unless its folder is set-group-ID, a new file starts in its creator's own group. Someone who
 // isn't in the folder's group can't change that, and nor can anyone on a disk that has no groups.
-fn set_group(draft: PendingFile, path: Path, group: Int) {
+fn set_group(draft: PendingFile, folder: io.Folder, group: Int) {
   match FileControl.chown_in(draft.file, "", none, group) {
     :done | :failed(:denied | :unsupported) => {}
-    :failed(reason) => fail io.error(path, reason)
+    :failed(reason) => fail folder.error("", reason)
   }
 }
 
 // Saves a file whole or not at all. A new one has the folder's group, and is as open as the folder
 // is, from the moment that it has its name. No link is followed.
-pub fn save(path: Path, name: Str, contents: [u8], overwrite: Overwrite) {
+pub fn save(folder: io.Folder, name: Str, contents: [u8], overwrite: Overwrite) {
   claim if succeeds { PendingFile.commit returned _ }
 
-  folder = io.Folder.open_to_edit(path)
   access = file_details.metadata_of(folder)
   _ = ProcessControl.umask(~access.mode & 0o777)
   options = SaveOptions { mode: 0o666, overwrite }
   file_changes.with_uncommitted_file_in(folder, name, options, draft => {
-    if draft.replaces is none { set_group(draft, path, access.group) }
+    if draft.replaces is none { set_group(draft, folder, access.group) }
     draft.file.write_at(0, contents) catch reason { fail folder.error(name, reason) }
     draft.commit()
   }) catch e {

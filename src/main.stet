@@ -20,6 +20,7 @@ import ./store { Store, Trouble }
 // Nothing is written except by these.
 claim never uses files except [
   files.read,
+  Store.open,
   Store.create,
   Store.open_lock,
   Store.save_job,
@@ -32,6 +33,7 @@ claim never uses files except [
 // A command opens one folder, and reaches the job's files only through a folder that's open, since
 // a path may lead to another job by the next time that it's used.
 claim before io.Folder.open_to_edit(_) { not io.Folder.open_to_edit called }
+
 claim never uses files except [
   io.Folder.open_to_edit,
   io.Folder.exists,
@@ -89,7 +91,7 @@ fn finish(exit_code: u8, text: Str) -> u8 {
 fn main() -> u8 {
   options = cli.read<Options>("bidday", reject_repeats: true) catch e { return cli.report(e) }
   folder = options.job?.path() else settings.path("BIDDAY_JOB") else "."
-  text = commands.run(Store { folder, wait: options.wait }, options.command) catch e {
+  text = commands.run(folder, options.wait, options.command) catch e {
     return match e {
       Returned(back) => finish(exit_refused, reports.returned(back.section, back.review))
       Refusal(refusal) => complain(exit_refused, "{refusal}")

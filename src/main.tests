@@ -455,7 +455,8 @@ test "a sealed bid has every line that an estimator was told was saved" with sce
 // Runs `others` while an estimator's command has hung in the middle of an edit.
 fn during_edit(section: Str, others: fn()) {
   main_host().run_function(() => {
-    Store { folder: ".", wait: 0s }.change_session(name(section), (edit _, _) => others()) catch e {
+    store = Store.open(".", wait: 0s)
+    store.change_session(name(section), (edit _, _) => others()) catch e {
       panic("the edit failed: {e}")
     }
   })

@@ -14,12 +14,14 @@ import ./names { Name }
 import ./prices { Prices }
 import ./sheet { Sheet }
 
-// `wait` is how long to wait for a turn.
-pub data Store { folder: Path, wait: Duration }
+// The folder is held open, so a command keeps to one job even if its path comes to lead to another.
+// `opened` is none if there was no such folder, and `wait` is how long to wait for a turn.
+pub type Store { opened: io.Folder?, wait: Duration }
 
 pub type Trouble =
   | no_job
   | job_exists
+  | folder_moved
   | busy
   | session_busy(Name)
   | job_damaged(reason: Text)
@@ -31,6 +33,7 @@ pub Trouble is Shown {
     match self {
       :no_job => "there's no job in this folder: name one with --job, or start one with init"
       :job_exists => "this folder already has a job"
+      :folder_moved => "the job's folder was moved, so it can't be watched any longer"
       :busy => "another command still has the folder locked, so nothing was changed"
       :session_busy(name) => "{name} is still busy with another command, so nothing was changed"
       :job_damaged(reason) => "{job_file} is damaged: {reason}"
@@ -54,10 +57,18 @@ const session_locks_file = "sessions.lock"
 
 fn session_file(session: Int) -> Text { "session-{session}.json" }
 
-// Colleagues can write to the folder, so a link in it mustn't lead to this user's other files.
-fn Store.path(self, name: Str) -> Path {
-  @folder.inside(name) else panic("our files have plain names")
+pub fn Store.open(path: Path, wait: Duration, create: Bool = false) -> Store {
+  if create { io.make_folders(path) }
+
+  opened = io.Folder.open_to_edit(path) catch io.Error { reason: :missing | :not_folder, .. } {
+    return Store { opened: none, wait }
+  }
+
+  Store { opened, wait }
 }
+
+// An open folder follows no link, so one that a colleague plants can't lead to this user's files.
+fn Store.folder(self) -> read io.Folder { @opened else fail Trouble.no_job }
 
 // Returns false if `attempt` hasn't succeeded by the end of the wait.
 fn Store.keep_trying<E>(self, attempt: fn() -> Bool fails E) -> Bool {
@@ -74,7 +85,7 @@ fn Store.keep_trying<E>(self, attempt: fn() -> Bool fails E) -> Bool {
 // Fails with :exists if the name is taken. If another command is making that file, this waits.
 fn Store.save_new(self, name: Str, contents: [u8]) {
   is_saved = @keep_trying(() => {
-    folder.save(@folder, name, contents, :nothing) catch io.Error { reason: :busy, .. } {
+    folder.save(@folder(), name, contents, :nothing) catch io.Error { reason: :busy, .. } {
       return false
     }
 
@@ -85,15 +96,14 @@ fn Store.save_new(self, name: Str, contents: [u8]) {
 }
 
 pub fn Store.create(self) {
-  io.make_folders(@folder)
-  folder.check_shareable(@folder)
+  folder.check_shareable(@folder())
   @save_new(job_file, json.encode(Job.new())) catch io.Error { reason: :exists, .. } {
     fail Trouble.job_exists
   }
 }
 
 pub fn Store.load(self) -> Job {
-  contents = io.read(@path(job_file)) catch io.Error { reason: :missing, .. } {
+  contents = @folder().read(job_file) catch io.Error { reason: :missing, .. } {
     fail Trouble.no_job
   }
 
@@ -108,13 +118,13 @@ pub fn Store.load(self) -> Job {
 // A lock lasts until its file is dropped, or the process dies. It's on a file because on NFS a lock
 // on a folder may not keep out other machines.
 fn Store.open_lock(self, name: Str) -> io.File {
-  if not io.exists(@path(job_file)) { fail Trouble.no_job }
+  if not @folder().exists(job_file) { fail Trouble.no_job }
 
-  if not io.exists(@path(name)) {
+  if not @folder().exists(name) {
     @save_new(name, "") catch io.Error { reason: :exists, .. } {}
   }
 
-  io.open_to_write(@path(name), create: false)
+  @folder().open_to_write(name, create: false)
 }
 
 fn Store.lock(self) -> io.File {
@@ -146,7 +156,7 @@ fn Store.lock_session(self, name: Name) -> io.File {
 fn Store.save_job(self, job: Job) {
   claim if succeeds { folder.save returned _ }
 
-  folder.save(@folder, job_file, json.encode(job), :writable)
+  folder.save(@folder(), job_file, json.encode(job), :writable)
 }
 
 // Every change to the job goes through here. If `change` fails, nothing is saved.
@@ -171,7 +181,7 @@ fn Store.unused_session(self, job: Job) -> Int {
   claim if succeeds { result > job.last_session }
 
   var session = session_after(job.last_session)
-  while io.exists(@path(session_file(session))) { session = session_after(session) }
+  while @folder().exists(session_file(session)) { session = session_after(session) }
   session
 }
 
@@ -199,7 +209,7 @@ pub fn Store.open_section(self, name: Name) {
 pub fn Store.load_session(self, name: Name, section: Section) -> Sheet {
   // Nothing stands in for a session: it's decoded from what a read of a file returned.
   claim if succeeds {
-    any io.read(_, _) returned contents {
+    any io.Folder.read(_, _, _) returned contents {
       any json.decode_saved<Session>(decoded) returned session {
         decoded == contents and identical(result, session.sheet)
       }
@@ -207,7 +217,7 @@ pub fn Store.load_session(self, name: Name, section: Section) -> Sheet {
   }
 
   file = session_file(section.session)
-  contents = io.read(@path(file)) catch io.Error { reason: :missing, .. } {
+  contents = @folder().read(file) catch io.Error { reason: :missing, .. } {
     fail Trouble.session_missing(name, file)
   }
 
@@ -221,7 +231,7 @@ pub fn Store.load_session(self, name: Name, section: Section) -> Sheet {
 fn Store.save_session(self, section: Section, sheet: Sheet) {
   claim if succeeds { folder.save returned _ }
 
-  folder.save(@folder, session_file(section.session), json.encode(Session { sheet }), :writable)
+  folder.save(@folder(), session_file(section.session), json.encode(Session { sheet }), :writable)
 }
 
 spec fn is_found_unchanged(section: Section, accepted: Sheet) -> Bool {

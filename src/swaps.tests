@@ -134,7 +134,11 @@ fn check_keeps_to_one_job(swap: Swap, jobs: Jobs, command: Str) {
 
   endings = swap.endings(jobs, command)
   started = endings.find(on_first) else panic("{command} never kept to the first job")
+
+  // The library won't start watching a path that changes while it does so.
+  unwatched = CommandResult { exit_code: 3, stderr: "bidday: \"today\": no such file or folder\n" }
   for at, ending in endings {
+    if command == "watch" and ending == Ending { printed: unwatched, jobs } { continue }
     expect ending == if at < started { on_second } else { on_first }
   }
 }
@@ -228,7 +232,7 @@ test "a watch never goes on to another job" with scenarios {
         expected += "\n{run_command("-j a summary").stdout}"
         expect watcher.wait_for_exit(1s) == 0
       }
-      :moved_folders => expect watcher.wait_for_exit(1s) == 3
+      :moved_folders => expect watcher.wait_for_exit(1s) == 3 and watcher.stderr().contains("moved")
     }
 
     expect watcher.stdout() == expected

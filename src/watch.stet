@@ -4,7 +4,7 @@ import io
 import tasks
 import unix { Terminal }
 import ./reports
-import ./store { Store }
+import ./store { Store, Trouble }
 
 // inotify doesn't hear of changes that other machines make to a network folder.
 const poll_interval = 5s
@@ -13,10 +13,11 @@ const clear_screen = "\u{1b}[H\u{1b}[2J"
 
 fn is_subfolder(_name: [u8], is_folder: Bool) -> Bool { is_folder }
 
-// Prints each new summary, and returns the last one for the caller to print.
-pub fn until_sealed(store: Store) -> Text {
+// Prints each new summary, and returns the last one for the caller to print. `path` serves only to
+// hear of changes sooner than the next poll.
+pub fn until_sealed(store: Store, path: Path) -> Text {
   // The watch starts before the first read, so no change can fall between them.
-  var events = file_watch.watch_tree_filtered(store.folder, [], is_subfolder)
+  var events = file_watch.watch_tree_filtered(path, [], is_subfolder)
   separator = if Terminal.is_terminal(:output) { clear_screen } else { "\n" }
   var shown = ""
   loop {
@@ -26,6 +27,11 @@ pub fn until_sealed(store: Store) -> Text {
 
     if summary != shown { io.write_stdout("{separator}{summary}") }
     shown = summary
-    _ = tasks.limit_waits(poll_interval, () => events.next_skipping(is_subfolder))
+    _ = tasks.limit_waits(
+      poll_interval,
+      () => events.next_skipping(is_subfolder),
+    ) catch io.Error { reason: :closed, .. } {
+      fail Trouble.folder_moved
+    }
   }
 }

@@ -43,3 +43,19 @@ expect_exit 3 flock job/job.lock "$PROGRAM" --wait 100ms rate ready-mix 150
 expect_text err 'locked'
 expect_exit 0 flock job/job.lock "$PROGRAM" prices
 expect_text out '142.50'
+
+# A command that's kept waiting while another job takes its folder's place saves in its own.
+"$PROGRAM" --job other init > /dev/null
+ln -s job today
+mkfifo rows
+"$PROGRAM" --job today import rows > out &
+exec 8> rows  # This returns once the command has started, and is reading its file.
+mv job moved
+mv other job
+printf 'kind,name,value,supplier,lead\nrate,rebar,2,,\n' >&8
+exec 8>&-
+wait $!
+expect_exit 0 "$PROGRAM" --job moved prices
+expect_text out 'rebar'
+expect_exit 0 "$PROGRAM" --job today prices
+expect_text out 'no prices'
