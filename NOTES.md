@@ -101,11 +101,15 @@
   during a seal waits for it, and is refused if the bid was sealed.
 - Edits of one session take turns. One that hangs holds up nobody else's, and no buyer.
 - A command that can't get the lock gives up after `--wait`, and changes nothing.
-- New files have the folder's group and are as open as the folder is, whatever the user's umask. A
-  user who isn't in that group can't give files to it, so theirs keep their own group. A file that's
-  already there keeps its group and mode, so in a folder of mode 770 that user can't save it.
+- New files have the folder's group and, unless it has a default ACL, are as open as the folder is,
+  whatever the user's umask. A user who isn't in that group can't give files to it, so theirs keep
+  their own group. A file that's already there keeps its group and mode, so in a folder of mode 770
+  that user can't save it.
 - `init` refuses a sticky folder that others can write to, such as one of mode 3770, since nobody
   could save a colleague's file there. If a job is already in one, a save that's denied says why.
+- In a folder with a POSIX ACL but no default ACL, `init` is refused, and so is any command that
+  would add a file: `open`, a `discard` of a missing session, or the first to need a lock file. It
+  exits with 3, changes nothing and says how to add a default ACL. A file that's there keeps its ACL.
 - A command keeps to the folder that it opened when it started, even if that's moved or a link to it
   is moved on. So does `watch`, though it exits with 3 if the folder itself is moved.
 - A job's file can't be a link, wherever that leads. A command that needs the file exits with 3.

@@ -16,8 +16,28 @@ pub Sticky is Shown {
 
 fn is_sticky(folder: Metadata) -> Bool { (folder.mode & 0o1000) != 0 }
 
-// Fails if the folder lets colleagues write to it, but wouldn't let them save.
+// With an ACL, a folder's mode no longer says what its group may do, so a new file can't copy that.
+pub data NoDefaultAcl {}
+
+pub NoDefaultAcl is Shown {
+  fn text(self) -> Text {
+    "the folder has an ACL but no default ACL, so a new file would let in the wrong people: "
+      + "add one with getfacl --access FOLDER | setfacl -d -M- FOLDER"
+  }
+}
+
+fn check_default_acl(folder: io.Folder) {
+  // A disk that has no attributes has no ACLs.
+  names = file_details.attributes(folder) catch io.Error { reason: :unsupported, .. } { return }
+  if names.any(name => name == "system.posix_acl_access".bytes)
+      and not names.any(name => name == "system.posix_acl_default".bytes) {
+    fail NoDefaultAcl {}
+  }
+}
+
+// Fails if the folder lets colleagues write to it, but wouldn't let them use a job's files.
 pub fn check_shareable(folder: io.Folder) {
+  check_default_acl(folder)
   access = file_details.metadata_of(folder)
   if is_sticky(access) and (access.mode & 0o022) != 0 { fail Sticky {} }
 }
@@ -40,10 +60,14 @@ pub fn save(folder: io.Folder, name: Str, contents: [u8], overwrite: Overwrite) 
   _ = ProcessControl.umask(~access.mode & 0o777)
   options = SaveOptions { mode: 0o666, overwrite }
   file_changes.with_uncommitted_file_in(folder, name, options, draft => {
-    if draft.replaces is none { set_group(draft, folder, access.group) }
+    if draft.replaces is none {
+      check_default_acl(folder)
+      set_group(draft, folder, access.group)
+    }
+
     draft.file.write_at(0, contents) catch reason { fail folder.error(name, reason) }
     draft.commit()
-  }) catch e {
+  }) catch io.Error(e) {
     if e.reason is :denied and is_sticky(access) { fail Sticky {} }
     fail e
   }

@@ -1,8 +1,11 @@
 // Several user accounts share a folder on the simulated machine. It records each file's owner,
-// group and mode, but doesn't keep out other users, so these tests look at those.
+// group and mode, but doesn't keep out other users, so these tests look at those. It has no ACLs,
+// so test/acl.py tries those.
 import server/scenarios {
   CommandResult, check_concurrent, main_host, read_file, run_command, write_file,
 }
+import system { FakeDisk }
+import unix { FileInfo }
 import ./main as program
 
 const team = 50
@@ -138,4 +141,11 @@ test "a link that leads out of the folder is never followed" with scenarios {
     for command in ["discard doors", "seal 600"] { expect run_command(command).exit_code == 3 }
     expect read_file("private") == contents
   })
+}
+
+test "a disk that has no attributes can still have a job"
+    with Fs, Disk, FileInfo, FileControl = FakeDisk.new() {
+  FileInfo.read_attributes.answer_next(:failed(:unsupported))
+  check_shareable(io.Folder.open_or_create("job"))
+  expect FileInfo.read_attributes called
 }

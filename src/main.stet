@@ -8,7 +8,7 @@ import settings
 import system { Disk }
 import unix { FileControl }
 import ./commands
-import ./folder { Sticky }
+import ./folder { NoDefaultAcl, Sticky }
 import ./job { Refusal, Returned }
 import ./markups { MarkupError }
 import ./options { Options }
@@ -42,6 +42,7 @@ claim never uses files except [
   file_changes.with_uncommitted_file_in,
   // These work on what's already open.
   file_details.metadata_of,
+  file_details.attributes,
   io.File.lock,
   Disk.lock,
   Disk.write_at,
@@ -100,6 +101,7 @@ fn main() -> u8 {
       price_file.Unreadable(file) => complain(exit_bad_input, "nothing was imported: {file.reason}")
       Trouble(trouble) => complain(exit_trouble, "{trouble}")
       Sticky(sticky) => complain(exit_trouble, "{sticky}")
+      NoDefaultAcl(acl) => complain(exit_trouble, "{acl}")
       io.Error(error) => complain(exit_trouble, "{error}")
     }
   }
