@@ -33,7 +33,7 @@ test "buyers keep the price list" with scenarios {
   with_prices(() => {
     expect bidday("rate Ready-Mix 1450") == "Saved: rate ready-mix 1,450.00\n"
     expect bidday("quote rebar 'Birch Steel' 1.0825")
-      == "Saved: quote rebar 1.0825 from birch steel\n"
+      == "Saved: quote rebar 1.0825 from birch steel\nNew name: supplier birch steel\n"
     _ = bidday("quote rebar cole 1")
     expect bidday("withdraw rebar cole") == "Saved: quote rebar withdrawn by cole\n"
     expect run_command("withdraw rebar cole") == complaint(1, "cole has no quote for rebar")
@@ -703,12 +703,12 @@ test "a buyer is told of a name that's new, since it may be misspelled" with sce
       """
     expect run_command("import -", input: file) == CommandResult {
       exit_code: 0,
-      stdout: "Saved 6 changes.\nNew name: quote rebar\nNew name: rate ready-mix\n"
-        + "New name: quantity slab\n",
+      stdout: "Saved 6 changes.\nNew name: quote rebar\nNew name: supplier birch\n"
+        + "New name: rate ready-mix\nNew name: supplier acme rush\nNew name: quantity slab\n",
     }
 
     expect bidday("quote 'Ready Mix' cole 130")
-      == "Saved: quote ready mix 130.00 from cole\nNew name: quote ready mix\n"
+      == "Saved: quote ready mix 130.00 from cole\nNew name: quote ready mix\nNew name: supplier cole\n"
     expect bidday("rate plywod 39") == "Saved: rate plywod 39.00\nNew name: rate plywod\n"
     expect bidday("quantity slabs 9") == "Saved: quantity slabs 9\nNew name: quantity slabs\n"
   })
@@ -720,10 +720,10 @@ test "a material is new if it had no quote on offer just before the command" wit
       "swap.csv",
       "kind,name,value,supplier,lead\nwithdraw,rebar,,acme,\nquote,rebar,1,cole,\n",
     )
-    expect bidday("import swap.csv") == "Saved 2 changes.\n"
+    expect bidday("import swap.csv") == "Saved 2 changes.\nNew name: supplier cole\n"
     _ = bidday("withdraw rebar cole")
     expect bidday("quote rebar cole 1")
-      == "Saved: quote rebar 1.00 from cole\nNew name: quote rebar\n"
+      == "Saved: quote rebar 1.00 from cole\nNew name: quote rebar\nNew name: supplier cole\n"
   })
 }
 
@@ -1080,7 +1080,7 @@ test "a pull takes off all of one supplier's quotes, and isn't a ban" with scena
       """
     expect run_command("pull acme") == complaint(1, "acme has no quote on offer")
     expect bidday("quote mesh acme 4.10")
-      == "Saved: quote mesh 4.10 from acme\nNew name: quote mesh\n"
+      == "Saved: quote mesh 4.10 from acme\nNew name: quote mesh\nNew name: supplier acme\n"
   })
 }
 
@@ -1117,7 +1117,7 @@ fn import_rows(rows: Str) -> CommandResult {
 test "a pull in an import is one change, and is made with the others or not at all" with scenarios {
   with_three_searches(() => {
     expect import_rows("rate,ready-mix,151,,\npull,,,Birch,\nquote,rebar,1.15,cole,3\n")
-      == CommandResult { exit_code: 0, stdout: "Saved 3 changes.\n" }
+      == CommandResult { exit_code: 0, stdout: "Saved 3 changes.\nNew name: supplier cole\n" }
     expect import_rows("pull,,,acme,\npull,,,dale,\n") == complaint(1, "dale has no quote on offer")
     expect import_rows("pull,rebar,,acme,\n") == complaint(
       2,
@@ -1155,5 +1155,50 @@ test "a pull in an import takes what the rows above it have left" with scenarios
       == complaint(1, "acme rush has no quote on offer")
     expect import_rows("withdraw,mesh,,acme,\npull,,,acme,\n").stdout == "Saved 2 changes.\n"
     expect run_command("pull acme") == complaint(1, "acme has no quote on offer")
+  })
+}
+
+// Concrete was accepted on acme's rebar, and acme has since been pulled. Its session also has a
+// line that waits for a rate.
+fn with_acme_pulled(scene: fn()) {
+  steel = `"steel":{"times":10000.0000,"price":{"cheapest":{"material":"rebar"}}}`
+  search = `[{"cheapest":{"material":"rebar"}},{"offer":["acme",1.1000]}]`
+  job = `{"prices":{"rates":{},"quantities":{},"quotes":{"rebar":{"birch":{"price":1.2000}}}},`
+    + `"sections":{"concrete":{"session":1,"accepted":{"lines":{STEEL},"readings":[SEARCH]}}},`
+    + `"markups":{"bases":{}},"last_session":1}`
+  session = `{"sheet":{"lines":{STEEL,"mat":{"times":500.0000,"price":{"rate":"mesh"}}},`
+    + `"readings":[SEARCH,[{"rate":"mesh"},"nothing"]]}}`
+  with_job(job.replace("STEEL", steel).replace("SEARCH", search), () => {
+    write_file("session-1.json", session.replace("STEEL", steel).replace("SEARCH", search))
+    scene()
+  })
+}
+
+test "a buyer is told of each supplier that comes on offer" with scenarios {
+  with_acme_pulled(() => {
+    rows = """
+      quote,rebar,1.10,acme,
+      rate,plywood,39,,
+      quote,mesh,4,Acme,
+      quote,rebar,1.19,birch,
+      quote,nails,2,cole,
+
+      """
+    printed = """
+      Saved 5 changes.
+      New name: supplier acme
+      New name: rate plywood
+      New name: quote mesh
+      New name: quote nails
+      New name: supplier cole
+
+      """
+    expect import_rows(rows) == CommandResult { exit_code: 0, stdout: printed }
+    expect bidday("quote rebar Dale 1.30")
+      == "Saved: quote rebar 1.30 from dale\nNew name: supplier dale\n"
+    expect bidday("quote nails ACME 2.10") == "Saved: quote nails 2.10 from acme\n"
+
+    // Dale had a quote just before the command, though not just before its row.
+    expect import_rows("withdraw,rebar,,dale,\nquote,mesh,5,dale,\n").stdout == "Saved 2 changes.\n"
   })
 }
