@@ -18,10 +18,25 @@ fn init(store: Store) -> Text {
   "Started a job.\n"
 }
 
+// Every supplier with a quote in the job that was saved, and none in the one that was read, is
+// named.
+spec fn has_reported_new_suppliers() -> Bool {
+  last Store.load returned job
+    and last Store.save_job(_, saved) returned _
+    and last reports.new_names(reported) returned _
+    and every supplier: Name {
+      if job.prices.has_no_quote_from(supplier) {
+        saved.prices.has_no_quote_from(supplier) or reported.has(:supplier(supplier))
+      }
+    }
+}
+
 fn update_prices(store: Store, update: Update) -> Text {
   claim before Store.save_job(_, saved) {
     last Store.load returned job and saved.prices.follows(job.prices, update)
   }
+
+  claim if succeeds { has_reported_new_suppliers() }
 
   new_names = store.change((edit job) => {
     names = job.prices.new_names([update])
@@ -56,6 +71,8 @@ fn import_prices(store: Store, file: Path?) -> Text {
     last price_file.parse returned updates
       and every update in updates { saved.prices.has_in_force(update) }
   }
+
+  claim if succeeds { has_reported_new_suppliers() }
 
   updates = price_file.parse(io.reader_or_stdin(file).read_all())
   new_names = store.change((edit job) => {

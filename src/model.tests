@@ -332,6 +332,9 @@ fn Model.warnings(self, batch: [News]) -> Text {
     }
 
     if @right_answers(topic)[0].value is none { lines.push_unique("New name: {words}\n") }
+    if news is :quote(_, supplier, _, _) and not @offers.any(offer => offer.supplier == supplier) {
+      lines.push_unique("New name: supplier {supplier.name}\n")
+    }
   }
 
   lines.join("")

@@ -154,8 +154,9 @@ pub fn Prices.answer_again(self, question: Question, was: Answer) -> Answer {
   now
 }
 
-// A name that's being given its first rate, quantity or quote, and so may be misspelled.
-pub type NewName = rate(Name) | quantity(Name) | quote(Name)
+// A name that's being given its first rate, quantity or quote, and so may be misspelled. A supplier
+// may also be one that was pulled.
+pub type NewName = rate(Name) | quantity(Name) | quote(Name) | supplier(Name)
 
 fn Prices.new_name(self, update: Update) -> NewName? {
   match update {
@@ -173,6 +174,12 @@ fn Prices.is_quoted(self, material: Name) -> Bool {
 
 // Returns the names that these prices lack, in the order in which the updates first give them.
 pub fn Prices.new_names(self, updates: [Update]) -> Set<NewName> {
+  claim every supplier: Name {
+    result.has(:supplier(supplier))
+      == (@has_no_quote_from(supplier)
+        and any update in updates { update is :quote(_, from, _) and from == supplier })
+  }
+
   Set.of(updates.filter_map(update => @new_name(update)))
 }
 

@@ -39,6 +39,7 @@ fn new_name_text(new_name: NewName) -> Text {
     :rate(material) => "rate {material}"
     :quantity(item) => "quantity {item}"
     :quote(material) => "quote {material}"
+    :supplier(supplier) => "supplier {supplier}"
   }
 }
 
