@@ -29,6 +29,7 @@
     quantity is as it was.
 13. `pull` never makes a section stale unless one of its searches found that supplier's quote.
 14. A command never saves what it read from one job into another.
+15. `quote` and `import` name every supplier that they bring on offer.
 
 ## Other rules
 
@@ -73,7 +74,9 @@
 - Names ignore case, extra spaces and invisible characters, and are shown in lower case.
 - After its usual output, `rate`, `quantity`, `quote` or `import` prints a `New name:` line for each
   name that had no rate, no quantity or no quote on offer, respectively, just before the command.
-  An import gives each line once, in the file's order. Nothing guesses what was meant.
+  That includes a supplier that's given a quote and had none on offer for any material, whatever the
+  reason. An import gives each line once, in the file's order, and a row's material before its
+  supplier. Nothing guesses what was meant.
 - Markups are listed in the order first set, with the `--of-bid` ones last. One that's set again
   keeps its turn, even if its kind changes. One that's removed and set again goes to the end.
 - Each markup is rounded once, and half a cent goes up. A percentage of a negative figure is 0.00.

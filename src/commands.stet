@@ -77,8 +77,14 @@ fn import_prices(store: Store, file: Path?) -> Text {
   updates = price_file.parse(io.reader_or_stdin(file).read_all())
   new_names = store.change((edit job) => {
     names = job.prices.new_names(updates)
+    spec earlier = job.prices
     for at, update in updates {
       invariant every done in 0..at { job.prices.has_in_force(updates[done]) }
+      invariant every supplier: Name {
+        if earlier.has_no_quote_from(supplier) {
+          job.prices.has_no_quote_from(supplier) or names.has(:supplier(supplier))
+        }
+      }
 
       job.update(update)
     }

@@ -172,15 +172,61 @@ fn Prices.is_quoted(self, material: Name) -> Bool {
   @quotes.get(material) is some(offers) and not offers.is_empty()
 }
 
+pub spec fn gives_quote_from(updates: [Update], supplier: Name) -> Bool {
+  any update in updates { update is :quote(_, from, _) and from == supplier }
+}
+
+// Returns the suppliers that these updates give a quote, and that have none on offer.
+fn Prices.new_suppliers(self, updates: [Update]) -> Set<Name> {
+  claim every supplier: Name {
+    result.has(supplier) == (@has_no_quote_from(supplier) and gives_quote_from(updates, supplier))
+  }
+
+  var absent = Set<Name>()
+  for at, update in updates {
+    invariant every supplier: Name {
+      absent.has(supplier) == gives_quote_from(updates[..at], supplier)
+    }
+
+    if update is :quote(_, supplier, _) { absent.add(supplier) }
+  }
+
+  for _, offers in @quotes {
+    invariant every supplier: Name {
+      absent.has(supplier)
+        == (gives_quote_from(updates, supplier)
+          and every material: Name { _rest.has(material) or @quote(material, supplier) is none })
+    }
+
+    if absent.is_empty() { break }
+    for supplier, _ in offers { absent.swap_remove(supplier) }
+  }
+
+  absent
+}
+
 // Returns the names that these prices lack, in the order in which the updates first give them.
 pub fn Prices.new_names(self, updates: [Update]) -> Set<NewName> {
   claim every supplier: Name {
     result.has(:supplier(supplier))
-      == (@has_no_quote_from(supplier)
-        and any update in updates { update is :quote(_, from, _) and from == supplier })
+      == (@has_no_quote_from(supplier) and gives_quote_from(updates, supplier))
   }
 
-  Set.of(updates.filter_map(update => @new_name(update)))
+  new_suppliers = @new_suppliers(updates)
+  var found = Set<NewName>()
+  for at, update in updates {
+    invariant every supplier: Name {
+      found.has(:supplier(supplier))
+        == (new_suppliers.has(supplier) and gives_quote_from(updates[..at], supplier))
+    }
+
+    if @new_name(update) is some(name) { found.add(name) }
+    if update is :quote(_, supplier, _) and new_suppliers.has(supplier) {
+      found.add(:supplier(supplier))
+    }
+  }
+
+  found
 }
 
 // Whether an update is to the rate, the quantity or the quotes that a question is about. A pull

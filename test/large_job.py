@@ -57,7 +57,7 @@ bidday("init")
 rows = [f"quantity,q{m},{m}.333,," for m in range(MATERIALS)]
 rows += [f"quote,m{m},{7 + s}.1255,s{s},{s}" for m in range(MATERIALS) for s in range(SUPPLIERS)]
 assert f"line {len(rows) + 2} repeats line {len(rows)}:" in import_rows(rows + [rows[-2]], exit_code=2)
-assert import_rows(rows).count("New name") == 2 * MATERIALS
+assert import_rows(rows).count("New name") == 2 * MATERIALS + SUPPLIERS
 for section in range(SECTIONS):
     bidday("open", f"s{section}")
     write_session(section)
