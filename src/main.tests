@@ -1202,3 +1202,23 @@ test "a buyer is told of each supplier that comes on offer" with scenarios {
     expect import_rows("withdraw,rebar,,dale,\nquote,mesh,5,dale,\n").stdout == "Saved 2 changes.\n"
   })
 }
+
+test "an estimator is shown the line that a new one replaces" with scenarios {
+  with_acme_pulled(() => {
+    _ = bidday("quote mesh acme 4")
+    expect bidday("line concrete Steel --price 5") == """
+      steel  5.00  5.00
+      Replaced: steel  10,000 x 1.10 (cheapest rebar)  11,000.00
+
+      """
+    expect bidday("line concrete mat --times 500 --cheapest mesh") == """
+      cheapest mesh: 4.00 from acme
+      mat  500 x 4.00 (cheapest mesh)  2,000.00
+      Replaced: mat  500 x ? (rate mesh)  unpriced
+
+      """
+    expect bidday("line concrete pump --price 900") == "pump  900.00  900.00\n"
+    expect bidday("line concrete pump --price 900")
+      == "pump  900.00  900.00\nReplaced: pump  900.00  900.00\n"
+  })
+}
