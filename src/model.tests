@@ -180,6 +180,24 @@ fn Item.words(self) -> Text {
 
 type Row = List<Text>
 
+fn Work.row(self, heading: Str, item: Item) -> Row {
+  var factors = List<Text>()
+  if item.times is not :one { factors.push(item.times.text) }
+  for topic in item.topics() {
+    value = @seen[topic].value
+    factors.push(
+      if topic is :area {
+        "{value.map(area => "{area}") else "?"} (area)"
+      } else {
+        "{value.map(price => "{price}.00") else "?"} ({topic.heading()})"
+      }
+    )
+  }
+
+  if item.price is :fixed(price) { factors.push("{price}.00") }
+  [heading, factors.join(" x "), @cents(item).map(dollars) else "unpriced"]
+}
+
 // Splits a report into its cells, which are at least two spaces apart.
 fn rows_of(report: Str) -> List<Row> {
   report.lines()
@@ -423,8 +441,15 @@ fn Model.act(edit self, trade: Trade, action: Action) {
       expect shown.starts_with("{topic.heading()}: {@sessions[trade].seen[topic].text(topic)}")
     }
     :line(label, item) => {
-      _ = succeed(command)
+      printed = succeed(command)
       for topic in item.topics() { @record(trade, topic) }
+      var expected: List<Row> = [@sessions[trade].row(label.name, item)]
+      if work.lines.get(label) is some(was) {
+        expected.push(work.row("Replaced: {label.name}", was))
+      }
+
+      // Above those, there's a row for each reading.
+      expect rows_of(printed)[item.topics().size..] == expected
       @sessions[trade].lines[label] = item
     }
     :remove(label) if not work.lines.has(label) => expect_refusal(command, "no line")
