@@ -30,6 +30,7 @@
 13. `pull` never makes a section stale unless one of its searches found that supplier's quote.
 14. A command never saves what it read from one job into another.
 15. `quote` and `import` name every supplier that they bring on offer.
+16. `line` shows every line that it replaces.
 
 ## Other rules
 
@@ -45,6 +46,8 @@
 - A session's first reading of something stands until `refresh`, even for lines that are added later.
 - Readings are compared by value, so a rate that moves and comes back isn't a change.
 - A reading that found nothing is recorded too, and goes stale when something appears.
+- If the session already had the label, even with the same line, `line` ends with `Replaced: ` and
+  the old line's row, on the session's readings.
 - A reading stays on record after its line is removed, until `forget`. `prices` records nothing, so
   a figure that's copied from it into `--price` never goes stale.
 - A section with no lines, or with a line whose reading found nothing, isn't accepted.

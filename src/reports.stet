@@ -110,13 +110,19 @@ fn line_row(sheet: Sheet, label: Name, line: Line) -> List<Text> {
   ["{label}", factors.join(" x "), amount]
 }
 
-// Shows a line that has just been set, and what it consulted.
-pub fn line(sheet: Sheet, prices: Prices, label: Name) -> Text {
+fn line_text(sheet: Sheet, label: Name, line: Line) -> Text {
+  unicode.format_table([line_row(sheet, label, line)], [])
+}
+
+// Shows a line that has just been set, what it consulted, and any line that it replaced.
+pub fn line(sheet: Sheet, prices: Prices, label: Name, replaced: Line?) -> Text {
   set = sheet.lines[label]
   var text = ""
   if set.quantity_question() is some(question) { text += reading(sheet, prices, question) }
   if set.price_question() is some(question) { text += reading(sheet, prices, question) }
-  text + unicode.format_table([line_row(sheet, label, set)], [])
+  text += line_text(sheet, label, set)
+  if replaced is some(was) { text += "Replaced: {line_text(sheet, label, was)}" }
+  text
 }
 
 fn total_text(sheet: Sheet) -> Text {

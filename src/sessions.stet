@@ -16,8 +16,9 @@ pub fn look(store: Store, name: Name, question: Question) -> Text {
 
 pub fn set_line(store: Store, name: Name, label: Name, line: Line) -> Text {
   store.change_session(name, (edit sheet, prices) => {
+    replaced = sheet.lines.get(label)
     sheet.set_line(prices, label, line)
-    reports.line(sheet, prices, label)
+    reports.line(sheet, prices, label, replaced)
   })
 }
 
