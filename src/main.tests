@@ -1222,3 +1222,16 @@ test "an estimator is shown the line that a new one replaces" with scenarios {
       == "pump  900.00  900.00\nReplaced: pump  900.00  900.00\n"
   })
 }
+
+test "an import skips rows that look blank, but counts their lines" with scenarios {
+  with_acme_pulled(() => {
+    _ = bidday("rate plywood 39")
+    expect import_rows("   \nrate,plywood,40,,\n , , , , \n\t\nquantity,slab,120,,\n  ")
+      == CommandResult { exit_code: 0, stdout: "Saved 2 changes.\nNew name: quantity slab\n" }
+    expect import_rows("rate,plywood,41,,\n   \n , , , , \nrate,Plywood,42,,\n") == complaint(
+      2,
+      "nothing was imported: line 5 repeats line 2: "
+        + "give each rate, each quantity and each supplier's quote just one row",
+    )
+  })
+}
