@@ -117,6 +117,60 @@ test "the first repeat is reported by its lines in the file, blank ones and all"
   expect refusal(file.join(each("\n", "\r\n"))).starts_with("line 8 repeats line 5:")
 }
 
+table Blank    | text: Str {
+  empty        | ""
+  spaces       | "   "
+  tab          | "\t"
+  mixed        | " \t "
+  quoted_empty | `""`
+  quoted_space | `" "`
+}
+
+// A row of any number of cells, and the row of the file that it goes above.
+data BlankRow { above: u8, cells: List<Blank> }
+
+// Returns the updates, or else why the file was refused.
+fn outcome(rows: [Text], ending: Str) -> (List<Update>, Text) {
+  updates = parse(rows.join(ending)) catch e { return ([], e.reason) }
+  (updates, "")
+}
+
+test "a blank row does just what an empty line does, wherever it is" (blanks: List<BlankRow>) {
+  last = each(
+    "quantity,slab,120,,,",
+    "rate,Sand,2,,,",
+    "pull,,,pit,,",
+    "rate,lime,x,,,",
+    "rate,lime,1",
+    " , , , , ,a note",
+    "rate,li\"me,1,,,",
+    "rate,\"li\n \nme\",1,,,",
+  )
+  rows: List<Text> = [
+    "kind,name,value,supplier,lead,note",
+    "rate,sand,1,,,\"a note on\n , \nthree lines\"",
+    "quote,sand,1,pit,,",
+    last,
+  ]
+  var padded = List<Text>(), plain = List<Text>()
+  for at in 0..=rows.size {
+    for blank in blanks {
+      if blank.above % (rows.size + 1) != at { continue }
+      padded.push(blank.cells.map(cell => cell.text).join(","))
+      plain.push("")
+    }
+
+    if rows.get(at) is some(row) {
+      padded.push(row)
+      plain.push(row)
+    }
+  }
+
+  ending = each("\n", "\r\n")
+  expect outcome(padded, ending) == outcome(plain, ending)
+  expect outcome(padded, ending).0.size == if last.starts_with("quantity") { 3 } else { 0 }
+}
+
 test "a misspelled heading is refused" {
   expect parse("kind,name,value,supplier,leed\n") fails Unreadable { .. }
 }
