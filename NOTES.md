@@ -54,6 +54,8 @@
 - A returned submission changes nothing, so the section's earlier accepted version stays in the bid.
 - A supplier has one quote for each material, and a new one replaces it, lead time and all. A search
   with `--within` passes over quotes that state no lead time.
+- An import skips any row whose cells hold only spaces or tabs, however many cells it has, and even
+  above the heading. It's no change, but counts in the line numbers of messages.
 - An import with two rows for one rate, one quantity, or one material and supplier is refused, even
   if they agree, and whether they're quotes or withdrawals. It exits with 2, and gives the lines of
   the first repeat and of the row that it repeats, counting the heading and any blank lines.

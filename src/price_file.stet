@@ -97,13 +97,24 @@ fn first_clash(updates: [Update]) -> Clash? {
   none
 }
 
-// The line that each row of a file starts on. Like `csv.decode`, it passes over blank rows.
-fn row_lines(text: Str) -> List<Int> {
-  var reader = csv.named_reader(text, ','), lines = List<Int>()
-  while reader.next() {
-    if not reader.row.all(cell => cell.is_empty()) { lines.push(reader.line) }
+const spacing = ascii_set(" \t")
+
+// The reader skips an empty line but counts it, so each row that looks blank is turned into one.
+fn with_blank_rows_emptied(text: Str) -> Text {
+  var reader = csv.reader(text, ','), lines = text.split('\n').list()
+
+  // A row that isn't valid CSV is left for `csv.decode` to report, after any mistake above it.
+  while reader.next() catch _ { false } {
+    if reader.row.all(cell => cell.trim_chars(spacing).is_empty()) { lines[reader.line - 1] = "" }
   }
 
+  lines.join("\n")
+}
+
+// The line that each row of a file starts on.
+fn row_lines(text: Str) -> List<Int> {
+  var reader = csv.named_reader(text, ','), lines = List<Int>()
+  while reader.next() { lines.push(reader.line) }
   lines
 }
 
@@ -111,7 +122,8 @@ fn row_lines(text: Str) -> List<Int> {
 pub fn parse(contents: [u8]) -> List<Update> {
   claim if succeeds { has_no_repeats(result) and quotes_no_pulled_supplier(result) }
 
-  text = contents.utf8() else fail Unreadable { reason: "it isn't UTF-8" }
+  written = contents.utf8() else fail Unreadable { reason: "it isn't UTF-8" }
+  text = with_blank_rows_emptied(written)
   rows = csv.decode<Row>(text, ',', csv.RecordOptions { trim_cells: true }) catch e {
     fail Unreadable { reason: "{e}" }
   }
