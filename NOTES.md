@@ -2,10 +2,7 @@
 
 ## Open questions
 
-- Should one file be able to pull a supplier and then give its new quotes? Today it's refused. The
-  quotes would put the supplier back on offer, so the pull wouldn't be in force (rule 8), and a
-  leftover row could keep a supplier that backed out in the bid. Replacing a supplier's whole list
-  takes two imports. To allow it, rule 8 would have to say that a pull covers only earlier quotes.
+None.
 
 ## Rules that must always hold
 
