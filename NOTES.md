@@ -114,7 +114,8 @@ None.
   could save a colleague's file there. If a job is already in one, a save that's denied says why.
 - In a folder with a POSIX ACL but no default ACL, `init` is refused, and so is any command that
   would add a file: `open`, a `discard` of a missing session, or the first to need a lock file. It
-  exits with 3, changes nothing and says how to add a default ACL. A file that's there keeps its ACL.
+  exits with 3, changes nothing and says how to add a default ACL. A file that's already there keeps
+  its own ACL.
 - A command keeps to the folder that it opened when it started, even if that's moved or a link to it
   is moved on. So does `watch`, though it exits with 3 if the folder itself is moved.
 - A job's file can't be a link, wherever that leads. A command that needs the file exits with 3.
