@@ -7,6 +7,7 @@ import server/scenarios {
 import system { FakeDisk }
 import unix { FileInfo }
 import ./main as program
+import ./running { bidday, complaint, run_all }
 
 const team = 50
 
@@ -35,10 +36,7 @@ fn listing() -> List<(Text, Int, Int)> {
 test "new files have the folder's group, and are as open as it is" with scenarios {
   (mode, expected) = each((0o770, 0o660), (0o2770, 0o660), (0o775, 0o664), (0o700, 0o600))
   with_folder(mode, () => {
-    for command in ["init", "open doors", "line doors frames --price 600", "submit doors"] {
-      expect run_command(command).exit_code == 0
-    }
-
+    run_all(["init", "open doors", "line doors frames --price 600", "submit doors"])
     expect listing() == ["job.json", "job.lock", "session-1.json", "sessions.lock"].map(
       name => (Text(name), team, expected)
     )
@@ -86,7 +84,7 @@ test "colleagues save each other's files, and leave them open to the team" with 
       "seal 3",
     ] {
       sign_in(1000 + at, team)
-      expect run_command(command).exit_code == 0
+      _ = bidday(command)
       expect listing().all(((_, group, mode)) => (group, mode) == (team, 0o660))
     }
   })
@@ -96,14 +94,12 @@ test "someone outside the folder's group can still work in it" with scenarios {
   with_folder(0o777, () => {
     for at, command in ["init", "rate sand 30", "rate lime 20"] {
       sign_in(1000 + at, 1000 + at)
-      expect run_command(command) is CommandResult { exit_code: 0, .. }
+      _ = bidday(command)
     }
   })
 }
 
-fn sticky_complaint() -> CommandResult {
-  CommandResult { exit_code: 3, stderr: "bidday: {Sticky {}}\n" }
-}
+fn sticky_complaint() -> CommandResult { complaint(3, "{Sticky {}}") }
 
 test "a job isn't started in a sticky folder that others share" with scenarios {
   with_folder(each(0o3770, 0o1777), () => {
@@ -116,22 +112,19 @@ test "a job isn't started in a sticky folder that others share" with scenarios {
 test "a job in a folder that's made sticky goes on, and a save that's denied says why"
     with scenarios {
   with_folder(0o2770, () => {
-    expect run_command("init").exit_code == 0
+    _ = bidday("init")
     main_host().run_function(() => file_details.chmod("job", 0o3770))
-    expect run_command("rate sand 30").exit_code == 0
+    _ = bidday("rate sand 30")
     main_host().run_function(() => file_details.chmod("job/job.json", 0o440))
     expect run_command("rate sand 31") == sticky_complaint()
-    expect run_command("prices").stdout.contains("30.00")
+    expect bidday("prices").contains("30.00")
   })
 }
 
 test "a link that leads out of the folder is never followed" with scenarios {
   planted = each("job.json", "job.lock", "sessions.lock", "session-1.json")
   with_folder(0o2770, () => {
-    for command in ["init", "open doors", "line doors frames --price 600", "submit doors"] {
-      expect run_command(command).exit_code == 0
-    }
-
+    run_all(["init", "open doors", "line doors frames --price 600", "submit doors"])
     main_host().run_function(() => {
       io.rename("job/{planted}", "private")
       file_details.make_symlink("../private", "job/{planted}")

@@ -6,28 +6,9 @@ import server/scenarios {
   CommandResult, becomes_true, start_command, check_all_or_nothing, check_concurrent, read_file,
   main_host, run_command, write_file,
 }
+import ./running { bidday, complaint, csv_heading, import_rows, on_machine, remove_file }
 import ./samples { name }
-
-// Runs a command that has to succeed, and returns what it prints.
-fn bidday(arguments: Str) -> Text {
-  outcome = run_command(arguments)
-  expect outcome.stderr == "" and outcome.exit_code == 0
-  outcome.stdout
-}
-
-fn complaint(exit_code: Int, message: Str) -> CommandResult {
-  CommandResult { exit_code, stderr: "bidday: {message}\n" }
-}
-
-fn with_prices(scene: fn()) {
-  scenarios.run(main, autostart: false, () => {
-    _ = bidday("init")
-    _ = bidday("quantity slab 120")
-    _ = bidday("rate ready-mix 142.50")
-    _ = bidday("quote rebar acme 1.10 --lead 5")
-    scene()
-  })
-}
+import ./scenes { with_bid, with_job, with_prices, with_session, with_three_searches }
 
 test "buyers keep the price list" with scenarios {
   with_prices(() => {
@@ -73,7 +54,7 @@ test "a job is never started over, and a damaged one is left alone" with scenari
 }
 
 test "a folder with no job is left alone" with scenarios {
-  scenarios.run(main, autostart: false, () => {
+  on_machine(() => {
     expect run_command(each("rate sand 30", "prices"))
       == complaint(3, "there's no job in this folder: name one with --job, or start one with init")
     expect read_file("job.lock") is none
@@ -89,17 +70,6 @@ test "two buyers at once both keep their changes" with scenarios {
 
 test "whatever fails, a price is the old one or the new one" with scenarios {
   with_prices(() => check_all_or_nothing("rate ready-mix 150", reads: ["prices"]))
-}
-
-// The concrete section comes to 30,075.00, and hasn't been submitted.
-fn with_session(scene: fn()) {
-  with_prices(() => {
-    _ = bidday("open concrete")
-    _ = bidday("line concrete pour --times 1.05 --quantity slab --rate ready-mix")
-    _ = bidday("line concrete steel --times 85 --quantity slab --cheapest rebar --within 7")
-    _ = bidday("line concrete pump --price 900")
-    scene()
-  })
 }
 
 test "a session records what it consults, and keeps its first reading" with scenarios {
@@ -292,17 +262,6 @@ test "an empty section isn't accepted" with scenarios {
   })
 }
 
-// Concrete and doors have both been accepted, and come to 32,475.00.
-fn with_bid(scene: fn()) {
-  with_session(() => {
-    _ = bidday("submit concrete")
-    _ = bidday("open doors")
-    _ = bidday("line doors fire-doors --times 4 --price 600")
-    _ = bidday("submit doors")
-    scene()
-  })
-}
-
 test "the summary marks what has gone stale, and what hasn't been submitted" with scenarios {
   with_bid(() => {
     _ = bidday("quantity slab 130")
@@ -394,8 +353,7 @@ test "a sealed bid refuses every change" with scenarios {
       expect run_command(command) == complaint(1, "the bid is sealed")
     }
 
-    expect run_command("import -", input: "kind,name,value,supplier,lead\n")
-      == complaint(1, "the bid is sealed")
+    expect import_rows("") == complaint(1, "the bid is sealed")
     expect read_file("job.json") == sealed
 
     write_file("job.json", sealed.replace("600.0000", "599.0000"))
@@ -506,21 +464,12 @@ test "abandoned work can be discarded or dropped, to let the bid be sealed" with
   })
 }
 
-fn remove_file(file: Str) { main_host().run_function(() => io.remove("./{file}")) }
-
 // Concrete has been accepted at 900.00. There's no session file yet.
 const pump_job = `{"prices":{"rates":{"plywood":38.0000},"quantities":{},`
   + `"quotes":{"ready-mix":{"acme":{"price":150.0000}}}},`
   + `"sections":{"concrete":{"session":1,"accepted":`
   + `{"lines":{"pump":{"times":1.0000,"price":{"fixed":900.0000}}},"readings":[]}}},`
   + `"last_session":1}`
-
-fn with_job(saved: Str, scene: fn()) {
-  scenarios.run(main, autostart: false, () => {
-    write_file("job.json", saved)
-    scene()
-  })
-}
 
 const discard_advice = "discard takes the section back to what was last accepted"
 
@@ -653,13 +602,13 @@ test "a discard and other work on its section act as if one came first" with sce
 test "an import makes all of its changes or none" with scenarios {
   with_prices(() => {
     before = bidday("prices")
-    good = "kind,name,value,supplier,lead\nrate,sand,30,,\nwithdraw,rebar,,acme,\n"
-    expect run_command("import -", input: "{good}rate,lime,x,,\n").exit_code == 2
-    expect run_command("import -", input: "{good}withdraw,rebar,,cole,\n")
+    good = "rate,sand,30,,\nwithdraw,rebar,,acme,\n"
+    expect import_rows("{good}rate,lime,x,,\n").exit_code == 2
+    expect import_rows("{good}withdraw,rebar,,cole,\n")
       == complaint(1, "cole has no quote for rebar")
     expect bidday("prices") == before
 
-    write_file("new.csv", good)
+    write_file("new.csv", "{csv_heading}{good}")
     expect bidday("import new.csv") == "Saved 2 changes.\nNew name: rate sand\n"
     expect bidday("prices") == """
       quantity  slab          120
@@ -673,14 +622,13 @@ test "an import makes all of its changes or none" with scenarios {
 test "an import with two rows for one supplier's quote is refused, since one would be lost"
     with scenarios {
   with_job(pump_job, () => {
-    file = """
-      kind,name,value,supplier,lead
+    rows = """
       quote,rebar,1.00,acme,20
       quote,rebar,1.10,birch,5
       quote,Rebar,1.20,ACME,3
 
       """
-    expect run_command("import -", input: file) == complaint(
+    expect import_rows(rows) == complaint(
       2,
       "nothing was imported: line 4 repeats line 2: "
         + "give each rate, each quantity and each supplier's quote just one row",
@@ -691,8 +639,7 @@ test "an import with two rows for one supplier's quote is refused, since one wou
 
 test "a buyer is told of a name that's new, since it may be misspelled" with scenarios {
   with_job(pump_job, () => {
-    file = """
-      kind,name,value,supplier,lead
+    rows = """
       quote,rebar,1.00,acme,20
       rate,plywood,39,,
       quote,ready-mix,149,birch,
@@ -701,7 +648,7 @@ test "a buyer is told of a name that's new, since it may be misspelled" with sce
       quantity,slab,120,,
 
       """
-    expect run_command("import -", input: file) == CommandResult {
+    expect import_rows(rows) == CommandResult {
       exit_code: 0,
       stdout: "Saved 6 changes.\nNew name: quote rebar\nNew name: supplier birch\n"
         + "New name: rate ready-mix\nNew name: supplier acme rush\nNew name: quantity slab\n",
@@ -716,10 +663,7 @@ test "a buyer is told of a name that's new, since it may be misspelled" with sce
 
 test "a material is new if it had no quote on offer just before the command" with scenarios {
   with_prices(() => {
-    write_file(
-      "swap.csv",
-      "kind,name,value,supplier,lead\nwithdraw,rebar,,acme,\nquote,rebar,1,cole,\n",
-    )
+    write_file("swap.csv", "{csv_heading}withdraw,rebar,,acme,\nquote,rebar,1,cole,\n")
     expect bidday("import swap.csv") == "Saved 2 changes.\nNew name: supplier cole\n"
     _ = bidday("withdraw rebar cole")
     expect bidday("quote rebar cole 1")
@@ -1013,36 +957,6 @@ test "there's no bid form while the summary says that the bid isn't ready" with 
   })
 }
 
-// Three sections have been accepted, each on one search. Acme won rebar and mesh, but not plywood.
-fn with_three_searches(scene: fn()) {
-  scenarios.run(main, autostart: false, () => {
-    for command in [
-      "init",
-      "rate ready-mix 150",
-      "quote rebar acme 1.10 --lead 5",
-      "quote rebar birch 1.20 --lead 7",
-      "quote rebar 'acme rush' 1.30 --lead 1",
-      "quote plywood acme 40",
-      "quote plywood birch 38",
-      "quote mesh acme 4",
-    ] {
-      _ = bidday(command)
-    }
-
-    for (section, line) in [
-      ("concrete", "steel --times 10000 --cheapest rebar"),
-      ("framing", "sheets --times 100 --cheapest plywood"),
-      ("paving", "mat --times 500 --cheapest mesh"),
-    ] {
-      _ = bidday("open {section}")
-      _ = bidday("line {section} {line}")
-      _ = bidday("submit {section}")
-    }
-
-    scene()
-  })
-}
-
 test "a pull takes off all of one supplier's quotes, and isn't a ban" with scenarios {
   with_three_searches(() => {
     expect bidday("pull ACME") == """
@@ -1108,10 +1022,6 @@ test "a pull and other work at once act as if one came first" with scenarios {
 
 test "whatever fails, all of a supplier's quotes are pulled or none" with scenarios {
   with_three_searches(() => check_all_or_nothing("pull acme", reads: ["prices"]))
-}
-
-fn import_rows(rows: Str) -> CommandResult {
-  run_command("import -", input: "kind,name,value,supplier,lead\n{rows}")
 }
 
 test "a pull in an import is one change, and is made with the others or not at all" with scenarios {

@@ -1,9 +1,8 @@
 // Plays generated bid days through the real main, beside a plain model of the spec that shares no
 // code with it. Prices are whole dollars, and are few, so that ties and returns are common.
-import io
 import random { Rng }
-import server/scenarios { CommandResult, main_host, read_file, run_command, write_file }
-import ./main as program
+import server/scenarios { CommandResult, read_file, run_command, write_file }
+import ./running { bidday, import_rows, on_machine, remove_file }
 
 type Material = sand | lime
 type Supplier = acme | birch | cole
@@ -204,12 +203,6 @@ fn rows_of(report: Str) -> List<Row> {
     .map(line => line.split_text("  ").map(cell => Text(cell.trim())).filter(cell => cell != ""))
 }
 
-fn succeed(command: Str) -> Text {
-  outcome = run_command(command)
-  expect outcome.exit_code == 0
-  outcome.stdout
-}
-
 fn expect_refusal(command: Str, reason: Str) {
   outcome = run_command(command)
   expect outcome.exit_code == 1 and outcome.stdout == "" and outcome.stderr.contains(reason)
@@ -219,7 +212,7 @@ fn expect_refusal(command: Str, reason: Str) {
 fn Model.record(edit self, trade: Trade, topic: Topic) {
   if @sessions[trade].seen.has(topic) { return }
 
-  shown = succeed("show {trade.name}")
+  shown = bidday("show {trade.name}")
   seen = @right_answers(topic).first_where(answer => {
     shown.contains("  {topic.heading()}: {answer.text(topic)}\n")
   }) else panic("a wrong reading of {topic.heading()}: {shown}")
@@ -363,7 +356,7 @@ fn Model.buy(edit self, news: News) {
   offers = @offers.sorted_by(offer => offer.material.name)
   if not @hear(news) { return expect_refusal(news.command(), "no quote") }
 
-  printed = succeed(news.command())
+  printed = bidday(news.command())
   if news is :pull(supplier) {
     expect printed
       == offers
@@ -386,13 +379,13 @@ fn News.subject(self) -> Text {
 }
 
 fn Model.import(edit self, batch: [News]) {
-  var imported = copy self, file = "kind,name,value,supplier,lead\n", is_valid = true
+  var imported = copy self, rows = "", is_valid = true
   for news in batch {
-    file += news.csv()
+    rows += news.csv()
     if not imported.hear(news) { is_valid = false }
   }
 
-  outcome = run_command("import -", input: file)
+  outcome = import_rows(rows)
   for at, news in batch {
     earlier = batch[..at].find_where(other => other.subject() == news.subject()) else continue
     expect outcome.exit_code == 2 and outcome.stdout == ""
@@ -436,12 +429,12 @@ fn Model.act(edit self, trade: Trade, action: Action) {
   work = @sessions.get(trade) else return expect_refusal(command, "no section")
   match action {
     :look(topic) => {
-      shown = succeed(command)
+      shown = bidday(command)
       @record(trade, topic)
       expect shown.starts_with("{topic.heading()}: {@sessions[trade].seen[topic].text(topic)}")
     }
     :line(label, item) => {
-      printed = succeed(command)
+      printed = bidday(command)
       for topic in item.topics() { @record(trade, topic) }
       var expected: List<Row> = [@sessions[trade].row(label.name, item)]
       if work.lines.get(label) is some(was) {
@@ -454,23 +447,23 @@ fn Model.act(edit self, trade: Trade, action: Action) {
     }
     :remove(label) if not work.lines.has(label) => expect_refusal(command, "no line")
     :remove(label) => {
-      _ = succeed(command)
+      _ = bidday(command)
       @sessions[trade].lines.swap_remove(label)
     }
     :forget(topic) if not work.seen.has(topic) => expect_refusal(command, "hasn't consulted")
     :forget(topic) if work.uses(topic) => expect_refusal(command, "uses that")
     :forget(topic) => {
-      _ = succeed(command)
+      _ = bidday(command)
       @sessions[trade].seen.swap_remove(topic)
     }
-    :refresh => @refresh(trade, succeed(command))
+    :refresh => @refresh(trade, bidday(command))
     :submit => @submit(trade, run_command(command))
     :discard => {
-      _ = succeed(command)
+      _ = bidday(command)
       @sessions[trade] = @accepted.get(trade) else Work {}
     }
     :drop => {
-      _ = succeed(command)
+      _ = bidday(command)
       @sessions.retain((other, _) => other != trade)
       @accepted.swap_remove(trade)
     }
@@ -484,7 +477,7 @@ fn Model.session_file(self, trade: Trade) -> Text {
 
 fn Loss.befall(self, file: Str) {
   match self {
-    :deleted => main_host().run_function(() => io.remove("./{file}"))
+    :deleted => remove_file(file)
     :emptied => write_file(file, "")
     :cut_short => write_file(file, `{"sheet":{"lines":{`)
   }
@@ -553,7 +546,7 @@ fn Model.mark(edit self, margin: Margin, charge: Charge) {
 
   if thousandths_of_bid(markups) > 500 { return expect_refusal(command, "over 50") }
 
-  expect succeed(command) == expected
+  expect bidday(command) == expected
   @markups = markups
 }
 
@@ -562,7 +555,7 @@ fn Model.unmark(edit self, margin: Margin) {
   at = @markups.find_where(marked => marked.margin == margin)
     else return expect_refusal(command, "no markup")
 
-  expect succeed(command) == "Removed markup {margin.name}.\n"
+  expect bidday(command) == "Removed markup {margin.name}.\n"
   _ = @markups.remove(at)
 }
 
@@ -599,7 +592,7 @@ fn Model.play(edit self, step: Step) {
     :import(batch) => @import(batch)
     :open(trade) if @sessions.has(trade) => expect_refusal("open {trade.name}", "already")
     :open(trade) => {
-      _ = succeed("open {trade.name}")
+      _ = bidday("open {trade.name}")
       @sessions[trade] = Work {}
       @openings.push(trade)
     }
@@ -623,11 +616,11 @@ fn Model.check_prices(self) {
     ])
   }
 
-  expect rows_of(succeed("prices")).sorted() == expected.sorted()
+  expect rows_of(bidday("prices")).sorted() == expected.sorted()
 }
 
 fn Model.check_session(self, trade: Trade, work: Work) {
-  rows = rows_of(succeed("show {trade.name}"))
+  rows = rows_of(bidday("show {trade.name}"))
   lines = rows[..work.lines.size].map(row => (row[0], row[2]))
   expect lines.sorted()
     == work.lines
@@ -712,11 +705,11 @@ fn Model.check_bid_form(self, summary: Str) {
   }
 
   rows.push(["Total", dollars(@total()), signed(bid - @total()), dollars(bid)])
-  expect rows_of(succeed("bid")) == rows
+  expect rows_of(bidday("bid")) == rows
 }
 
 fn Model.check_summary(self) {
-  summary = succeed("summary")
+  summary = bidday("summary")
   rows = rows_of(summary)
   for at, trade in @sessions.keys() {
     var expected: Row = [trade.name, @status(trade)]
@@ -747,14 +740,14 @@ fn Model.check_seal(self) {
   if not @is_ready() { return }
 
   // A sealed bid needs no sessions.
-  summary = succeed("summary")
+  summary = bidday("summary")
   for loss in Loss.all {
     for trade, work in @accepted {
       loss.befall(@session_file(trade))
       @check_session(trade, work)
     }
 
-    expect succeed("summary") == summary
+    expect bidday("summary") == summary
     @check_bid_form(summary)
   }
 }
@@ -771,9 +764,9 @@ const morning: List<Step> = [
 ]
 
 fn play_day(steps: [Step], catches_up: Bool) {
-  scenarios.run(program.main, autostart: false, () => {
+  on_machine(() => {
     var model = Model {}
-    _ = succeed("init")
+    _ = bidday("init")
     for step in morning { model.play(step) }
     for step in steps {
       model.play(step)

@@ -1,8 +1,8 @@
 // Session files outlive job.json when it's removed, or put back from a backup. These tests do that
 // between commands, and check that no section ever has a line that was priced for another.
 import random
-import server/scenarios { main_host, read_file, run_command, write_file }
-import ./main as program
+import server/scenarios { read_file, run_command, write_file }
+import ./running { bidday, on_machine, remove_file }
 
 type Trade = walls | floors
 
@@ -51,21 +51,21 @@ fn History.play(edit self, step: Step, label: Text) {
       @openings = backup.openings
     }
     :start_over => {
-      main_host().run_function(() => io.remove("job.json"))
-      expect is_done("init")
+      remove_file("job.json")
+      _ = bidday("init")
       @openings = Map()
     }
   }
 }
 
 fn play_history(steps: [Step]) {
-  scenarios.run(program.main, autostart: false, () => {
+  on_machine(() => {
     var history = History {}
-    expect is_done("init")
+    _ = bidday("init")
     for at, step in steps {
       history.play(step, "line-{at}")
       for trade, opening in history.openings {
-        shown = run_command("show {trade.name}").stdout
+        shown = bidday("show {trade.name}")
         expect shown.lines().map(row => Text(row.cut(' ').0)) == history.labels[opening] + ["Total"]
       }
     }

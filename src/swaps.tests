@@ -7,7 +7,7 @@ import tasks
 import server/scenarios {
   CommandResult, main_host, read_file, run_command, start_command, write_file,
 }
-import ./main as program
+import ./running { bidday, csv_heading, on_machine }
 
 type Swap = moved_link | moved_folders
 
@@ -27,7 +27,7 @@ fn files_in(folder: Str) -> Files {
 
 fn job_after(commands: [Text]) -> Files {
   main_host().run_function(() => io.remove_tree("sample"))
-  for command in commands { expect run_command("-j sample {command}").exit_code == 0 }
+  for command in commands { _ = bidday("-j sample {command}") }
   files_in("sample")
 }
 
@@ -103,7 +103,7 @@ const concrete: List<Text> = [
 const roof: List<Text> = ["init", "open roof", "line roof l --price 5000", "submit roof"]
 
 test "a rate isn't saved over a sealed job when the link is moved to it" with scenarios {
-  scenarios.run(program.main, autostart: false, () => {
+  on_machine(() => {
     jobs = Jobs { first: job_after(concrete), second: job_after(roof + ["seal 5000"]) }
     rated = job_after(concrete + ["rate rebar 2"])
     for ending in Swap.moved_link.endings(jobs, "rate rebar 2") {
@@ -114,7 +114,7 @@ test "a rate isn't saved over a sealed job when the link is moved to it" with sc
 }
 
 test "a line doesn't replace another job's session when the folders are swapped" with scenarios {
-  scenarios.run(program.main, autostart: false, () => {
+  on_machine(() => {
     jobs = Jobs {
       first: job_after(concrete),
       second: job_after(roof + ["line roof m --price 700"]),
@@ -184,8 +184,8 @@ test "every command works on one job from start to finish" with scenarios {
     ([], "seal 2"),
   )
   swap = each(Swap.all)
-  scenarios.run(program.main, autostart: false, () => {
-    write_file("new.csv", "kind,name,value,supplier,lead\nrate,sand,5,,\n")
+  on_machine(() => {
+    write_file("new.csv", "{csv_heading}rate,sand,5,,\n")
     second = job_at(2) + if command == "watch" { ["seal 4"] } else { [] }
     jobs = Jobs { first: job_after(job_at(1) + before), second: job_after(second) }
     check_keeps_to_one_job(swap, jobs, command)
@@ -194,7 +194,7 @@ test "every command works on one job from start to finish" with scenarios {
 
 test "a job, its locks and its first session are made in one folder" with scenarios {
   swap = each(Swap.all)
-  scenarios.run(program.main, autostart: false, () => {
+  on_machine(() => {
     check_keeps_to_one_job(swap, Jobs { first: [], second: [] }, "init")
     started = job_after(["init"])
     check_keeps_to_one_job(swap, Jobs { first: started, second: started }, "open walls")
@@ -203,14 +203,14 @@ test "a job, its locks and its first session are made in one folder" with scenar
 
 test "an import that waits for its file stays on the job that it started on" with scenarios {
   swap = each(Swap.all)
-  scenarios.run(program.main, autostart: false, () => {
+  on_machine(() => {
     jobs = Jobs { first: job_after(concrete), second: job_after(roof) }
     rated = job_after(concrete + ["rate rebar 2"])
     swap.prepare(jobs)
     buyer = start_command("-j today import -")
     _ = tasks.sleep(1s)
     swap.make()
-    buyer.type_text("kind,name,value,supplier,lead\nrate,rebar,2,,\n")
+    buyer.type_text("{csv_heading}rate,rebar,2,,\n")
     buyer.close_input()
     expect buyer.wait_for_exit(1s) == 0
     expect swap.jobs(true) == Jobs { ..jobs, first: rated }
@@ -219,17 +219,17 @@ test "an import that waits for its file stays on the job that it started on" wit
 
 test "a watch never goes on to another job" with scenarios {
   swap = each(Swap.all)
-  scenarios.run(program.main, autostart: false, () => {
+  on_machine(() => {
     swap.prepare(Jobs { first: job_after(concrete), second: job_after(roof + ["seal 5000"]) })
-    var expected = "\n{run_command("-j today summary").stdout}"
+    var expected = "\n{bidday("-j today summary")}"
     watcher = start_command("-j today watch")
     _ = tasks.sleep(1s)
     swap.make()
     _ = tasks.sleep(12s)
-    expect run_command("-j a seal 900").exit_code == 0
+    _ = bidday("-j a seal 900")
     match swap {
       :moved_link => {
-        expected += "\n{run_command("-j a summary").stdout}"
+        expected += "\n{bidday("-j a summary")}"
         expect watcher.wait_for_exit(1s) == 0
       }
       :moved_folders => expect watcher.wait_for_exit(1s) == 3 and watcher.stderr().contains("moved")
