@@ -8,7 +8,8 @@ import server/scenarios {
 }
 import ./running { bidday, complaint, csv_heading, import_rows, on_machine, remove_file }
 import ./samples { name }
-import ./scenes { with_bid, with_job, with_prices, with_session, with_three_searches }
+import ./saved_jobs { pump_job, with_job, with_stale_paving, with_unmeasured_slab }
+import ./scenes { with_acme_pulled, with_bid, with_prices, with_session, with_three_searches }
 
 test "buyers keep the price list" with scenarios {
   with_prices(() => {
@@ -217,15 +218,7 @@ test "a line that waits for its quantity comes back when that's measured" with s
 }
 
 test "a change has no known cost while its line still waits for something else" with scenarios {
-  job = `{"prices":{"rates":{"pump":450.0000,"ready-mix":150.0000},"quantities":{},"quotes":{}},`
-    + `"sections":{"concrete":{"session":1}},"last_session":1}`
-  session = `{"sheet":{"lines":{`
-    + `"pour":{"times":1.0000,"quantity":"slab","price":{"rate":"ready-mix"}},`
-    + `"pumping":{"times":2.0000,"price":{"rate":"pump"}}},`
-    + `"readings":[[{"quantity":"slab"},"nothing"],[{"rate":"ready-mix"},"nothing"],`
-    + `[{"rate":"pump"},{"figure":400.0000}]]}}`
-  with_job(job, () => {
-    write_file("session-1.json", session)
+  with_unmeasured_slab(() => {
     changes = """
         Changed         Was         Now            Cost
         rate ready-mix  none        150.00      unknown
@@ -463,13 +456,6 @@ test "abandoned work can be discarded or dropped, to let the bid be sealed" with
     expect bidday("seal 32475") == "Sealed at 32,475.00.\n"
   })
 }
-
-// Concrete has been accepted at 900.00. There's no session file yet.
-const pump_job = `{"prices":{"rates":{"plywood":38.0000},"quantities":{},`
-  + `"quotes":{"ready-mix":{"acme":{"price":150.0000}}}},`
-  + `"sections":{"concrete":{"session":1,"accepted":`
-  + `{"lines":{"pump":{"times":1.0000,"price":{"fixed":900.0000}}},"readings":[]}}},`
-  + `"last_session":1}`
 
 const discard_advice = "discard takes the section back to what was last accepted"
 
@@ -833,35 +819,6 @@ test "whatever fails, a markup is changed or it isn't" with scenarios {
   })
 }
 
-// Four sections have been accepted at 59,010.00 in all, and asphalt has since gone up under paving.
-// The files are as they were saved before there were markups.
-fn with_stale_paving(scene: fn()) {
-  sheets = ["12000", "30510", "12000"].map(price => {
-    `{"lines":{"all":{"times":1.0000,"price":{"fixed":` + price + `.0000}}},"readings":[]}`
-  })
-    + [
-      `{"lines":{"top":{"times":50.0000,"price":{"rate":"asphalt"}}},`
-        + `"readings":[[{"rate":"asphalt"},{"figure":90.0000}]]}`,
-    ]
-  job = `{"prices":{"rates":{"asphalt":100.0000},"quantities":{},"quotes":{}},"sections":{`
-    + `"roofing":{"session":1,"accepted":`
-    + sheets[0]
-    + `},"concrete":{"session":2,"accepted":`
-    + sheets[1]
-    + `},"framing":{"session":3,"accepted":`
-    + sheets[2]
-    + `},"paving":{"session":4,"accepted":`
-    + sheets[3]
-    + `}},"last_session":4}`
-  with_job(job, () => {
-    for at, sheet in sheets {
-      write_file("session-{at + 1}.json", `{"sheet":` + sheet + `}`)
-    }
-
-    scene()
-  })
-}
-
 test "a job from before markups is marked up and sealed" with scenarios {
   with_stale_paving(() => {
     expect bidday("markup Bond --of-bid 1.50")
@@ -1065,22 +1022,6 @@ test "a pull in an import takes what the rows above it have left" with scenarios
       == complaint(1, "acme rush has no quote on offer")
     expect import_rows("withdraw,mesh,,acme,\npull,,,acme,\n").stdout == "Saved 2 changes.\n"
     expect run_command("pull acme") == complaint(1, "acme has no quote on offer")
-  })
-}
-
-// Concrete was accepted on acme's rebar, and acme has since been pulled. Its session also has a
-// line that waits for a rate.
-fn with_acme_pulled(scene: fn()) {
-  steel = `"steel":{"times":10000.0000,"price":{"cheapest":{"material":"rebar"}}}`
-  search = `[{"cheapest":{"material":"rebar"}},{"offer":["acme",1.1000]}]`
-  job = `{"prices":{"rates":{},"quantities":{},"quotes":{"rebar":{"birch":{"price":1.2000}}}},`
-    + `"sections":{"concrete":{"session":1,"accepted":{"lines":{STEEL},"readings":[SEARCH]}}},`
-    + `"markups":{"bases":{}},"last_session":1}`
-  session = `{"sheet":{"lines":{STEEL,"mat":{"times":500.0000,"price":{"rate":"mesh"}}},`
-    + `"readings":[SEARCH,[{"rate":"mesh"},"nothing"]]}}`
-  with_job(job.replace("STEEL", steel).replace("SEARCH", search), () => {
-    write_file("session-1.json", session.replace("STEEL", steel).replace("SEARCH", search))
-    scene()
   })
 }
 

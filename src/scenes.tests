@@ -1,5 +1,4 @@
 // The jobs that the tests of the commands start from.
-import server/scenarios { write_file }
 import ./running { bidday, on_machine, run_all }
 
 // There's a quantity, a rate and a quote, but no section.
@@ -63,9 +62,20 @@ pub fn with_three_searches(scene: fn()) {
   })
 }
 
-pub fn with_job(saved: Str, scene: fn()) {
+// Concrete was accepted on acme's rebar, and acme has since been pulled. Its session also has a
+// line that waits for a rate.
+pub fn with_acme_pulled(scene: fn()) {
   on_machine(() => {
-    write_file("job.json", saved)
+    run_all([
+      "init",
+      "quote rebar acme 1.10",
+      "quote rebar birch 1.20",
+      "open concrete",
+      "line concrete steel --times 10000 --cheapest rebar",
+      "submit concrete",
+      "line concrete mat --times 500 --rate mesh",
+      "pull acme",
+    ])
     scene()
   })
 }
