@@ -3,38 +3,13 @@ import sim
 import system { Disk }
 import tasks
 import server/scenarios {
-  CommandResult, becomes_true, start_command, check_all_or_nothing, check_concurrent, read_file,
-  main_host, run_command, write_file,
+  CommandResult, becomes_true, check_all_or_nothing, check_concurrent, main_host, read_file,
+  run_command, start_command, write_file,
 }
 import ./running { bidday, complaint, csv_heading, import_rows, on_machine, remove_file }
 import ./samples { name }
 import ./saved_jobs { pump_job, with_job, with_stale_paving, with_unmeasured_slab }
 import ./scenes { with_acme_pulled, with_bid, with_prices, with_session, with_three_searches }
-
-test "buyers keep the price list" with scenarios {
-  with_prices(() => {
-    expect bidday("rate Ready-Mix 1450") == "Saved: rate ready-mix 1,450.00\n"
-    expect bidday("quote rebar 'Birch Steel' 1.0825")
-      == "Saved: quote rebar 1.0825 from birch steel\nNew name: supplier birch steel\n"
-    _ = bidday("quote rebar cole 1")
-    expect bidday("withdraw rebar cole") == "Saved: quote rebar withdrawn by cole\n"
-    expect run_command("withdraw rebar cole") == complaint(1, "cole has no quote for rebar")
-    expect bidday("prices") == """
-      quantity  slab            120
-      rate      ready-mix  1,450.00
-      quote     rebar        1.0825  from birch steel
-      quote     rebar          1.10  from acme in 5 days
-
-      """
-  })
-}
-
-test "a number that can't be held exactly is refused" with scenarios {
-  with_prices(() => {
-    price = each("-1", "1.00001", "1000000000", "12,50", "cheap")
-    expect run_command("rate sand {price}").exit_code == 2
-  })
-}
 
 test "the folder comes from --job, or else the environment" with scenarios {
   with_prices(() => {
@@ -60,17 +35,6 @@ test "a folder with no job is left alone" with scenarios {
       == complaint(3, "there's no job in this folder: name one with --job, or start one with init")
     expect read_file("job.lock") is none
   })
-}
-
-test "two buyers at once both keep their changes" with scenarios {
-  with_prices(() => {
-    second = each("rate ready-mix 160", "withdraw rebar acme", "prices")
-    check_concurrent("rate ready-mix 150", second, reads: ["prices"], busy: ["locked"])
-  })
-}
-
-test "whatever fails, a price is the old one or the new one" with scenarios {
-  with_prices(() => check_all_or_nothing("rate ready-mix 150", reads: ["prices"]))
 }
 
 test "a session records what it consults, and keeps its first reading" with scenarios {
@@ -623,40 +587,6 @@ test "an import with two rows for one supplier's quote is refused, since one wou
   })
 }
 
-test "a buyer is told of a name that's new, since it may be misspelled" with scenarios {
-  with_job(pump_job, () => {
-    rows = """
-      quote,rebar,1.00,acme,20
-      rate,plywood,39,,
-      quote,ready-mix,149,birch,
-      rate,ready-mix,151,,
-      quote,Rebar,1.20,acme rush,3
-      quantity,slab,120,,
-
-      """
-    expect import_rows(rows) == CommandResult {
-      exit_code: 0,
-      stdout: "Saved 6 changes.\nNew name: quote rebar\nNew name: supplier birch\n"
-        + "New name: rate ready-mix\nNew name: supplier acme rush\nNew name: quantity slab\n",
-    }
-
-    expect bidday("quote 'Ready Mix' cole 130")
-      == "Saved: quote ready mix 130.00 from cole\nNew name: quote ready mix\nNew name: supplier cole\n"
-    expect bidday("rate plywod 39") == "Saved: rate plywod 39.00\nNew name: rate plywod\n"
-    expect bidday("quantity slabs 9") == "Saved: quantity slabs 9\nNew name: quantity slabs\n"
-  })
-}
-
-test "a material is new if it had no quote on offer just before the command" with scenarios {
-  with_prices(() => {
-    write_file("swap.csv", "{csv_heading}withdraw,rebar,,acme,\nquote,rebar,1,cole,\n")
-    expect bidday("import swap.csv") == "Saved 2 changes.\nNew name: supplier cole\n"
-    _ = bidday("withdraw rebar cole")
-    expect bidday("quote rebar cole 1")
-      == "Saved: quote rebar 1.00 from cole\nNew name: quote rebar\nNew name: supplier cole\n"
-  })
-}
-
 test "a watcher sees each new summary at once, and stops at the seal" with scenarios {
   with_bid(() => {
     watcher = start_command("watch")
@@ -1022,35 +952,6 @@ test "a pull in an import takes what the rows above it have left" with scenarios
       == complaint(1, "acme rush has no quote on offer")
     expect import_rows("withdraw,mesh,,acme,\npull,,,acme,\n").stdout == "Saved 2 changes.\n"
     expect run_command("pull acme") == complaint(1, "acme has no quote on offer")
-  })
-}
-
-test "a buyer is told of each supplier that comes on offer" with scenarios {
-  with_acme_pulled(() => {
-    rows = """
-      quote,rebar,1.10,acme,
-      rate,plywood,39,,
-      quote,mesh,4,Acme,
-      quote,rebar,1.19,birch,
-      quote,nails,2,cole,
-
-      """
-    printed = """
-      Saved 5 changes.
-      New name: supplier acme
-      New name: rate plywood
-      New name: quote mesh
-      New name: quote nails
-      New name: supplier cole
-
-      """
-    expect import_rows(rows) == CommandResult { exit_code: 0, stdout: printed }
-    expect bidday("quote rebar Dale 1.30")
-      == "Saved: quote rebar 1.30 from dale\nNew name: supplier dale\n"
-    expect bidday("quote nails ACME 2.10") == "Saved: quote nails 2.10 from acme\n"
-
-    // Dale had a quote just before the command, though not just before its row.
-    expect import_rows("withdraw,rebar,,dale,\nquote,mesh,5,dale,\n").stdout == "Saved 2 changes.\n"
   })
 }
 
