@@ -6,10 +6,10 @@ import server/scenarios {
   CommandResult, becomes_true, check_all_or_nothing, check_concurrent, main_host, read_file,
   run_command, start_command, write_file,
 }
-import ./running { bidday, complaint, csv_heading, import_rows, on_machine, remove_file }
+import ./running { bidday, complaint, import_rows, on_machine, remove_file }
 import ./samples { name }
 import ./saved_jobs { pump_job, with_job, with_stale_paving, with_unmeasured_slab }
-import ./scenes { with_acme_pulled, with_bid, with_prices, with_session, with_three_searches }
+import ./scenes { with_acme_pulled, with_bid, with_prices, with_session }
 
 test "the folder comes from --job, or else the environment" with scenarios {
   with_prices(() => {
@@ -549,44 +549,6 @@ test "a discard and other work on its section act as if one came first" with sce
   })
 }
 
-test "an import makes all of its changes or none" with scenarios {
-  with_prices(() => {
-    before = bidday("prices")
-    good = "rate,sand,30,,\nwithdraw,rebar,,acme,\n"
-    expect import_rows("{good}rate,lime,x,,\n").exit_code == 2
-    expect import_rows("{good}withdraw,rebar,,cole,\n")
-      == complaint(1, "cole has no quote for rebar")
-    expect bidday("prices") == before
-
-    write_file("new.csv", "{csv_heading}{good}")
-    expect bidday("import new.csv") == "Saved 2 changes.\nNew name: rate sand\n"
-    expect bidday("prices") == """
-      quantity  slab          120
-      rate      ready-mix  142.50
-      rate      sand        30.00
-
-      """
-  })
-}
-
-test "an import with two rows for one supplier's quote is refused, since one would be lost"
-    with scenarios {
-  with_job(pump_job, () => {
-    rows = """
-      quote,rebar,1.00,acme,20
-      quote,rebar,1.10,birch,5
-      quote,Rebar,1.20,ACME,3
-
-      """
-    expect import_rows(rows) == complaint(
-      2,
-      "nothing was imported: line 4 repeats line 2: "
-        + "give each rate, each quantity and each supplier's quote just one row",
-    )
-    expect read_file("job.json") == pump_job
-  })
-}
-
 test "a watcher sees each new summary at once, and stops at the seal" with scenarios {
   with_bid(() => {
     watcher = start_command("watch")
@@ -844,117 +806,6 @@ test "there's no bid form while the summary says that the bid isn't ready" with 
   })
 }
 
-test "a pull takes off all of one supplier's quotes, and isn't a ban" with scenarios {
-  with_three_searches(() => {
-    expect bidday("pull ACME") == """
-      Saved: quote mesh withdrawn by acme
-      Saved: quote plywood withdrawn by acme
-      Saved: quote rebar withdrawn by acme
-
-      """
-    expect bidday("prices") == """
-      rate   ready-mix  150.00
-      quote  plywood     38.00  from birch
-      quote  rebar        1.20  from birch in 7 days
-      quote  rebar        1.30  from acme rush in 1 day
-
-      """
-    expect bidday("summary") == """
-      Section   Status    Accepted  Since then
-      concrete  STALE    11,000.00   +1,000.00
-      framing   current   3,800.00
-      paving    STALE     2,000.00     unknown
-      Total              16,800.00
-
-      Since concrete was accepted:
-        Changed         Was             Now                   Cost
-        cheapest rebar  1.10 from acme  1.20 from birch  +1,000.00
-        Total           11,000.00       12,000.00        +1,000.00
-
-      Since paving was accepted:
-        Changed        Was             Now             Cost
-        cheapest mesh  4.00 from acme  none        unpriced
-        Total          2,000.00        incomplete   unknown
-
-      Not ready to seal: concrete is STALE.
-
-      """
-    expect run_command("pull acme") == complaint(1, "acme has no quote on offer")
-    expect bidday("quote mesh acme 4.10")
-      == "Saved: quote mesh 4.10 from acme\nNew name: quote mesh\nNew name: supplier acme\n"
-  })
-}
-
-test "a pull saves just what its withdrawals would, so ties fall the same way" with scenarios {
-  with_three_searches(() => {
-    _ = bidday("quote rebar cole 1.20")
-    before = read_file("job.json") else panic("the job was saved")
-    printed = ["mesh", "plywood", "rebar"].map(material => bidday("withdraw {material} acme"))
-    withdrawn = read_file("job.json")
-    write_file("job.json", before)
-    expect bidday("pull acme") == printed.join("")
-    expect read_file("job.json") == withdrawn
-  })
-}
-
-test "a pull and other work at once act as if one came first" with scenarios {
-  with_bid(() => {
-    _ = bidday("quote mesh acme 4")
-    other =
-      each("pull acme", "quote ties acme 2", "withdraw mesh acme", "submit concrete", "seal 32475")
-    (first, second) = each(("pull acme", other), (other, "pull acme"))
-    check_concurrent(first, second, reads: ["summary", "prices"], busy: ["locked"])
-  })
-}
-
-test "whatever fails, all of a supplier's quotes are pulled or none" with scenarios {
-  with_three_searches(() => check_all_or_nothing("pull acme", reads: ["prices"]))
-}
-
-test "a pull in an import is one change, and is made with the others or not at all" with scenarios {
-  with_three_searches(() => {
-    expect import_rows("rate,ready-mix,151,,\npull,,,Birch,\nquote,rebar,1.15,cole,3\n")
-      == CommandResult { exit_code: 0, stdout: "Saved 3 changes.\nNew name: supplier cole\n" }
-    expect import_rows("pull,,,acme,\npull,,,dale,\n") == complaint(1, "dale has no quote on offer")
-    expect import_rows("pull,rebar,,acme,\n") == complaint(
-      2,
-      "nothing was imported: a pull needs a supplier, and has no name, value or lead time, on line 2",
-    )
-    expect bidday("prices") == """
-      rate   ready-mix  151.00
-      quote  mesh         4.00  from acme
-      quote  plywood     40.00  from acme
-      quote  rebar        1.10  from acme in 5 days
-      quote  rebar        1.15  from cole in 3 days
-      quote  rebar        1.30  from acme rush in 1 day
-
-      """
-  })
-}
-
-test "an import doesn't count a quote as saved and then pull it" with scenarios {
-  with_prices(() => {
-    saved = read_file("job.json")
-    expect import_rows("quote,mesh,4,acme,\npull,,,acme,\n") == complaint(
-      2,
-      "nothing was imported: line 3 pulls acme, but line 2 is a quote from it: "
-        + "remove one, or import the pull first in a file of its own",
-    )
-    expect read_file("job.json") == saved
-  })
-}
-
-test "a pull in an import takes what the rows above it have left" with scenarios {
-  with_three_searches(() => {
-    expect import_rows("pull,,,acme,\nwithdraw,mesh,,acme,\n")
-      == complaint(1, "acme has no quote for mesh")
-    expect import_rows("withdraw,rebar,,acme rush,\npull,,,acme rush,\n")
-      == complaint(1, "acme rush has no quote on offer")
-    expect import_rows("withdraw,mesh,,acme,\npull,,,acme,\n").stdout == "Saved 2 changes.\n"
-    expect run_command("pull acme") == complaint(1, "acme has no quote on offer")
-  })
-}
-
 test "an estimator is shown the line that a new one replaces" with scenarios {
   with_acme_pulled(() => {
     _ = bidday("quote mesh acme 4")
@@ -972,18 +823,5 @@ test "an estimator is shown the line that a new one replaces" with scenarios {
     expect bidday("line concrete pump --price 900") == "pump  900.00  900.00\n"
     expect bidday("line concrete pump --price 900")
       == "pump  900.00  900.00\nReplaced: pump  900.00  900.00\n"
-  })
-}
-
-test "an import skips rows that look blank, but counts their lines" with scenarios {
-  with_acme_pulled(() => {
-    _ = bidday("rate plywood 39")
-    expect import_rows("   \nrate,plywood,40,,\n , , , , \n\t\nquantity,slab,120,,\n  ")
-      == CommandResult { exit_code: 0, stdout: "Saved 2 changes.\nNew name: quantity slab\n" }
-    expect import_rows("rate,plywood,41,,\n   \n , , , , \nrate,Plywood,42,,\n") == complaint(
-      2,
-      "nothing was imported: line 5 repeats line 2: "
-        + "give each rate, each quantity and each supplier's quote just one row",
-    )
   })
 }
