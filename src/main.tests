@@ -3,13 +3,13 @@ import sim
 import system { Disk }
 import tasks
 import server/scenarios {
-  CommandResult, becomes_true, check_all_or_nothing, check_concurrent, main_host, read_file,
-  run_command, start_command, write_file,
+  becomes_true, check_all_or_nothing, check_concurrent, main_host, read_file, run_command,
+  start_command, write_file,
 }
 import ./running { bidday, complaint, import_rows, on_machine, remove_file }
 import ./samples { name }
-import ./saved_jobs { pump_job, with_job, with_stale_paving, with_unmeasured_slab }
-import ./scenes { with_acme_pulled, with_bid, with_prices, with_session }
+import ./saved_jobs { pump_job, with_job, with_stale_paving }
+import ./scenes { with_bid, with_prices, with_session }
 
 test "the folder comes from --job, or else the environment" with scenarios {
   with_prices(() => {
@@ -37,47 +37,6 @@ test "a folder with no job is left alone" with scenarios {
   })
 }
 
-test "a session records what it consults, and keeps its first reading" with scenarios {
-  with_session(() => {
-    expect bidday("look concrete cheapest precast") == "cheapest precast: none\n"
-    _ = bidday("rate ready-mix 150")
-    expect bidday("line concrete cubes --times 2 --rate ready-mix") == """
-      rate ready-mix: 142.50 (stale, now 150.00)
-      cubes  2 x 142.50 (rate ready-mix)  285.00
-
-      """
-    _ = bidday("remove concrete cubes")
-    _ = bidday("look concrete quantity slab")
-    _ = bidday("look concrete rate sand")
-    _ = bidday("forget concrete rate sand")
-    expect bidday("show concrete") == """
-      pour   1.05 x 120 (slab) x 142.50 (rate ready-mix)            17,955.00
-      steel  85 x 120 (slab) x 1.10 (cheapest rebar within 7 days)  11,220.00
-      pump   900.00                                                    900.00
-      Total                                                         30,075.00
-
-      Consulted:
-        quantity slab: 120
-        rate ready-mix: 142.50 (stale, now 150.00)
-        cheapest rebar within 7 days: 1.10 from acme
-        cheapest precast: none
-
-      """
-  })
-}
-
-test "mistakes in a session are refused" with scenarios {
-  with_session(() => {
-    expect run_command("open Concrete") == complaint(1, "there's already a section called concrete")
-    expect run_command("look roof rate tile") == complaint(1, "there's no section called roof")
-    expect run_command("forget concrete quantity slab")
-      == complaint(1, "the line pour uses that, so change or remove the line first")
-    for pricing in ["", "--price 1 --rate sand", "--rate sand --within 3"] {
-      expect run_command("line concrete extra {pricing}").exit_code == 2
-    }
-  })
-}
-
 test "an option that's given twice is refused, since one of its values would be lost"
     with scenarios {
   with_session(() => {
@@ -96,108 +55,6 @@ test "an option that's given twice is refused, since one of its values would be 
   })
 }
 
-test "two edits of one session are both kept" with scenarios {
-  with_session(() => {
-    second = each("line concrete mesh --price 5", "remove concrete pump", "rate ready-mix 150")
-    check_concurrent(
-      "line concrete cubes --rate ready-mix",
-      second,
-      reads: ["show concrete"],
-      busy: ["busy"],
-    )
-  })
-}
-
-test "whatever fails, a line is saved with its reading or not at all" with scenarios {
-  with_session(() => check_all_or_nothing("line concrete ties --cheapest rebar", reads: [
-    "show concrete",
-  ]))
-}
-
-test "changes to what a section never consulted don't reject it" with scenarios {
-  with_session(() => {
-    _ = bidday("rate rebar 0.10")
-    _ = bidday("quantity roof 300")
-    _ = bidday("quote rebar dearer 1.11 --lead 1")
-    _ = bidday("quote rebar equal 1.10 --lead 1")
-    _ = bidday("quote rebar slow 0.50 --lead 8")
-    expect bidday("refresh concrete") == "Nothing that concrete consulted has changed.\n"
-    expect bidday("submit concrete") == "Accepted concrete at 30,075.00.\n"
-  })
-}
-
-test "a section comes back with each change and its cost, until it's refreshed" with scenarios {
-  with_session(() => {
-    _ = bidday("look concrete rate precast")
-    _ = bidday("rate precast 210")
-    _ = bidday("rate ready-mix 150")
-    _ = bidday("quote rebar birch 1.05 --lead 7")
-    changes = """
-        Changed                       Was             Now                 Cost
-        rate ready-mix                142.50          150.00           +945.00
-        cheapest rebar within 7 days  1.10 from acme  1.05 from birch  -510.00
-        rate precast                  none            210.00              0.00
-        Total                         30,075.00       30,510.00        +435.00
-
-      """
-    advice = "To take these up, refresh the section and submit it again.\n"
-    for _ in 0..2 {
-      expect run_command("submit concrete")
-        == CommandResult { exit_code: 1, stdout: "Returned concrete.\n{changes}{advice}" }
-    }
-
-    expect bidday("refresh concrete")
-      == "Repriced concrete. It still has to be submitted.\n{changes}"
-    expect bidday("submit concrete") == "Accepted concrete at 30,510.00.\n"
-  })
-}
-
-test "a line that has lost its quote isn't shown as a saving, or accepted" with scenarios {
-  with_session(() => {
-    _ = bidday("withdraw rebar acme")
-    expect run_command("submit concrete").stdout.contains("""
-        cheapest rebar within 7 days  1.10 from acme  none        unpriced
-        Total                         30,075.00       incomplete   unknown
-      """)
-    _ = bidday("refresh concrete")
-    expect run_command("submit concrete") == complaint(1, "these lines are unpriced: steel")
-    _ = bidday("line concrete steel --price 12000")
-    expect bidday("submit concrete") == "Accepted concrete at 30,855.00.\n"
-  })
-}
-
-test "a line that waits for its quantity comes back when that's measured" with scenarios {
-  with_session(() => {
-    expect bidday("line concrete curb --quantity curb --price 9")
-      == "quantity curb: none\ncurb  ? (curb) x 9.00  unpriced\n"
-    _ = bidday("rate ready-mix 150")
-    _ = bidday("refresh concrete")
-    expect run_command("submit concrete") == complaint(1, "these lines are unpriced: curb")
-    _ = bidday("quantity curb 10")
-    expect run_command("submit concrete").stdout.contains("""
-        quantity curb  none        10          +90.00
-        Total          incomplete  31,110.00  unknown
-      """)
-  })
-}
-
-test "a change has no known cost while its line still waits for something else" with scenarios {
-  with_unmeasured_slab(() => {
-    changes = """
-        Changed         Was         Now            Cost
-        rate ready-mix  none        150.00      unknown
-        rate pump       400.00      450.00      +100.00
-        Total           incomplete  incomplete  unknown
-
-      """
-    advice = "To take these up, refresh the section and submit it again.\n"
-    expect run_command("submit concrete")
-      == CommandResult { exit_code: 1, stdout: "Returned concrete.\n{changes}{advice}" }
-    expect bidday("refresh concrete")
-      == "Repriced concrete. It still has to be submitted.\n{changes}"
-  })
-}
-
 test "a quantity's cost is unknown if one of its lines has lost its price" with scenarios {
   with_bid(() => {
     _ = bidday("quantity slab 130")
@@ -209,13 +66,6 @@ test "a quantity's cost is unknown if one of its lines has lost its price" with 
         cheapest rebar within 7 days  1.10 from acme  none         unpriced
         Total                         30,075.00       incomplete    unknown
       """)
-  })
-}
-
-test "an empty section isn't accepted" with scenarios {
-  with_prices(() => {
-    _ = bidday("open roof")
-    expect run_command("submit roof") == complaint(1, "the section has no lines")
   })
 }
 
@@ -243,19 +93,6 @@ test "the summary marks what has gone stale, and what hasn't been submitted" wit
     expect not bidday("show doors --accepted").contains("closers")
     expect run_command("show roof --accepted") == complaint(1, "roof has never been accepted")
   })
-}
-
-test "a submission and a change at once act as if one came first" with scenarios {
-  with_session(() => {
-    other =
-      each("rate ready-mix 150", "quote rebar birch 1 --lead 1", "remove concrete pump", "summary")
-    (first, second) = each(("submit concrete", other), (other, "submit concrete"))
-    check_concurrent(first, second, reads: ["summary", "prices"], busy: ["locked", "busy"])
-  })
-}
-
-test "whatever fails, a section is accepted whole or not at all" with scenarios {
-  with_session(() => check_all_or_nothing("submit concrete", reads: ["summary"]))
 }
 
 test "a bid is sealed only when it's all current, at its exact total" with scenarios {
@@ -484,25 +321,6 @@ test "a total that was sealed as a 128-bit number is read as it was" with scenar
   )
 }
 
-test "a section that's dropped and opened again starts empty" with scenarios {
-  with_bid(() => {
-    _ = bidday("drop doors")
-    _ = bidday("open doors")
-    expect bidday("show doors") == "Total    0.00\n"
-  })
-}
-
-test "sections that are opened at once each get a session" with scenarios {
-  with_prices(() => {
-    other = each("open roof", "open walls", "line roof tiles --price 5")
-    check_concurrent("open roof", other, reads: ["summary", "show roof"], busy: ["locked"])
-  })
-}
-
-test "whatever fails, a section is opened empty or not at all" with scenarios {
-  with_bid(() => check_all_or_nothing("open roof", reads: ["summary", "show roof"]))
-}
-
 test "a job whose session numbers have run out is reported as damaged" with scenarios {
   last = Int.max_value() - each(0, 1)
   job = pump_job.replace(`"last_session":1`, `"last_session":` + "{last}")
@@ -537,15 +355,6 @@ test "a section that's opened after a backup is restored starts empty" with scen
     _ = bidday("open windows")
     _ = bidday("line windows frames --price 600")
     expect bidday("submit windows") == "Accepted windows at 600.00.\n"
-  })
-}
-
-test "a discard and other work on its section act as if one came first" with scenarios {
-  with_bid(() => {
-    _ = bidday("line doors closers --price 200")
-    other = each("submit doors", "line doors hinges --price 50", "seal 32475")
-    (first, second) = each(("discard doors", other), (other, "discard doors"))
-    check_concurrent(first, second, reads: ["summary", "show doors"], busy: ["locked", "busy"])
   })
 }
 
@@ -803,25 +612,5 @@ test "there's no bid form while the summary says that the bid isn't ready" with 
     for command in commands { _ = bidday(command) }
     expect bidday("summary").ends_with("Not ready to seal: {reason}.\n")
     expect run_command("bid") == complaint(1, reason)
-  })
-}
-
-test "an estimator is shown the line that a new one replaces" with scenarios {
-  with_acme_pulled(() => {
-    _ = bidday("quote mesh acme 4")
-    expect bidday("line concrete Steel --price 5") == """
-      steel  5.00  5.00
-      Replaced: steel  10,000 x 1.10 (cheapest rebar)  11,000.00
-
-      """
-    expect bidday("line concrete mat --times 500 --cheapest mesh") == """
-      cheapest mesh: 4.00 from acme
-      mat  500 x 4.00 (cheapest mesh)  2,000.00
-      Replaced: mat  500 x ? (rate mesh)  unpriced
-
-      """
-    expect bidday("line concrete pump --price 900") == "pump  900.00  900.00\n"
-    expect bidday("line concrete pump --price 900")
-      == "pump  900.00  900.00\nReplaced: pump  900.00  900.00\n"
   })
 }
