@@ -2,13 +2,11 @@
 """Marks up thousands of sections to a bid of over 5,000 digits, and checks it with fractions."""
 
 import json
-import math
-import os
 import random
-import subprocess
 import sys
-import time
 from fractions import Fraction
+
+from timed import bidday, money, nearest, print_slowest
 
 SECTIONS = 2_000
 DOUBLINGS = 17_000
@@ -16,23 +14,6 @@ DOUBLINGS = 17_000
 if hasattr(sys, "set_int_max_str_digits"):
     sys.set_int_max_str_digits(0)
 rng = random.Random(1)
-slowest = {}
-
-
-def bidday(*arguments, exit_code=0):
-    start = time.monotonic()
-    run = subprocess.run([os.environ["PROGRAM"], *arguments], text=True, capture_output=True)
-    slowest[arguments[0]] = max(slowest.get(arguments[0], 0), time.monotonic() - start)
-    assert run.returncode == exit_code, (arguments, run.returncode, run.stderr)
-    return run.stdout + run.stderr
-
-
-def nearest(exact):
-    return math.floor(exact + Fraction(1, 2))
-
-
-def money(amount):
-    return f"{amount // 100:,}.{amount % 100:02}"
 
 
 def write_job(lines, markups):
@@ -73,4 +54,4 @@ assert f"the bid comes to {money(bid)}, not" in bidday("seal", money(bid + 1), e
 assert bidday("seal", money(bid)) == f"Sealed at {money(bid)}.\n"
 shown = [row.split()[-1] for row in bidday("bid").splitlines()[1:]]
 assert shown == [money(price) for price in expected_prices(bid, costs) + [bid]]
-print(", ".join(f"{command} {seconds:.2f}s" for command, seconds in slowest.items()))
+print_slowest()

@@ -2,26 +2,15 @@
 """Runs each command on a job far larger than a real one, and checks its totals with fractions."""
 
 import json
-import os
-import subprocess
-import time
 from fractions import Fraction
+
+from timed import bidday, money, nearest, print_slowest
 
 MATERIALS = 20_000
 SUPPLIERS = 5
 PULLS = 100
 SECTIONS = 10
 LINES = MATERIALS // SECTIONS
-
-slowest = {}
-
-
-def bidday(*arguments, stdin=None, exit_code=0):
-    start = time.monotonic()
-    run = subprocess.run([os.environ["PROGRAM"], *arguments], input=stdin, text=True, capture_output=True)
-    slowest[arguments[0]] = max(slowest.get(arguments[0], 0), time.monotonic() - start)
-    assert run.returncode == exit_code, (arguments, run.returncode, run.stderr)
-    return run.stdout + run.stderr
 
 
 def import_rows(rows, exit_code=0):
@@ -30,12 +19,7 @@ def import_rows(rows, exit_code=0):
 
 
 def cents(material, price):
-    exact = Fraction("1.05") * Fraction(f"{material}.333") * Fraction(price) * 100
-    return int(exact + Fraction(1, 2))
-
-
-def money(amount):
-    return f"{amount // 100:,}.{amount % 100:02}"
+    return nearest(Fraction("1.05") * Fraction(f"{material}.333") * Fraction(price) * 100)
 
 
 def materials_of(section):
@@ -89,8 +73,8 @@ for section in range(SECTIONS):
     bidday("refresh", f"s{section}")
     bidday("submit", f"s{section}")
 
-largest = int(Fraction("99999999.9999") * Fraction("999999999.9999") * 100 + Fraction(1, 2))
+largest = nearest(Fraction("99999999.9999") * Fraction("999999999.9999") * 100)
 total = largest + sum(cents(m, "6.9999") for m in range(MATERIALS))
 bidday("seal", money(total + 1), exit_code=1)
 assert bidday("seal", money(total)) == f"Sealed at {money(total)}.\n"
-print(", ".join(f"{command} {seconds:.2f}s" for command, seconds in slowest.items()))
+print_slowest()
