@@ -1,7 +1,7 @@
 // The import command. price_file.tests has more on how a file is read.
 import server/scenarios { CommandResult, read_file, run_command, write_file }
 import ./running { bidday, complaint, csv_heading, import_rows }
-import ./saved_jobs { pump_job, with_job }
+import ./saved_jobs { pump_job, with_job, with_rebar_from_acme }
 import ./scenes { with_acme_pulled, with_prices, with_three_searches }
 
 test "an import makes all of its changes or none" with scenarios {
@@ -52,6 +52,18 @@ test "an import skips rows that look blank, but counts their lines" with scenari
       "nothing was imported: line 5 repeats line 2: "
         + "give each rate, each quantity and each supplier's quote just one row",
     )
+  })
+}
+
+test "a refused import names the lines that are at fault" with scenarios {
+  with_rebar_from_acme(() => {
+    expect import_rows("quote,mesh,4,acme,\n \npull,,,ACME,\n") == complaint(
+      2,
+      "nothing was imported: line 4 pulls acme, but line 2 is a quote from it: "
+        + "remove one, or import the pull first in a file of its own",
+    )
+    expect import_rows("rate,sand,30,,\nrate,,1,,\n")
+      == complaint(2, "nothing was imported: name: must be a name, on one line, on line 3")
   })
 }
 

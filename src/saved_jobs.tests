@@ -58,3 +58,20 @@ pub fn with_stale_paving(scene: fn()) {
     + `"readings":[[{"rate":"asphalt"},{"figure":90.0000}]]}}`
   with_files(job, [roofing, concrete, framing, paving], scene)
 }
+
+// Concrete has been accepted at 11,900.00, on acme's rebar. Birch's is dearer. This is from after
+// markups, but has none.
+pub fn with_rebar_from_acme(scene: fn()) {
+  job = `{"prices":{"rates":{},"quantities":{},"quotes":{"rebar":`
+    + `{"acme":{"price":1.1000,"lead":5},"birch":{"price":1.2000,"lead":7}}}},`
+    + `"sections":{"concrete":{"session":1,"accepted":{"lines":{`
+    + `"steel":{"times":10000.0000,"price":{"cheapest":{"material":"rebar"}}},`
+    + `"pump":{"times":1.0000,"price":{"fixed":900.0000}}},`
+    + `"readings":[[{"cheapest":{"material":"rebar"}},{"offer":["acme",1.1000]}]]}}},`
+    + `"markups":{"bases":{}},"last_session":1}`
+  session = `{"sheet":{"lines":{`
+    + `"steel":{"times":10000.0000,"price":{"cheapest":{"material":"rebar"}}},`
+    + `"pump":{"times":1.0000,"price":{"fixed":900.0000}}},`
+    + `"readings":[[{"cheapest":{"material":"rebar"}},{"offer":["acme",1.1000]}]]}}`
+  with_files(job, [session], scene)
+}

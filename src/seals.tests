@@ -9,7 +9,7 @@ import server/scenarios {
 }
 import ./running { bidday, complaint, import_rows }
 import ./samples { name }
-import ./saved_jobs { pump_job, with_job }
+import ./saved_jobs { pump_job, with_job, with_rebar_from_acme }
 import ./scenes { with_bid, with_prices }
 import ./store { Store }
 
@@ -35,6 +35,13 @@ test "a bid is sealed only when it's all current, at its exact total" with scena
       == complaint(1, "the sections come to 31,965.00, not 31,965.01")
     expect bidday("seal 31,965.00") == "Sealed at 31,965.00.\n"
     expect bidday("summary").ends_with("Sealed at 31,965.00.\n")
+  })
+}
+
+test "a total that's a cent out is refused, and the right one is given" with scenarios {
+  with_rebar_from_acme(() => {
+    expect run_command("seal 11,900.01")
+      == complaint(1, "the sections come to 11,900.00, not 11,900.01")
   })
 }
 

@@ -1,6 +1,7 @@
 // Opening a section, and pricing it in its session.
 import server/scenarios { check_all_or_nothing, check_concurrent, run_command }
 import ./running { bidday, complaint }
+import ./saved_jobs { with_rebar_from_acme }
 import ./scenes { with_acme_pulled, with_bid, with_prices, with_session }
 
 test "a session records what it consults, and keeps its first reading" with scenarios {
@@ -49,6 +50,32 @@ test "an estimator is shown the line that a new one replaces" with scenarios {
     expect bidday("line concrete pump --price 900") == "pump  900.00  900.00\n"
     expect bidday("line concrete pump --price 900")
       == "pump  900.00  900.00\nReplaced: pump  900.00  900.00\n"
+  })
+}
+
+test "work on a session leaves the accepted section as it was" with scenarios {
+  with_rebar_from_acme(() => {
+    expect bidday("withdraw Rebar acme") == "Saved: quote rebar withdrawn by acme\n"
+    expect bidday("look concrete cheapest rebar")
+      == "cheapest rebar: 1.10 from acme (stale, now 1.20 from birch)\n"
+    expect bidday("refresh concrete") == """
+      Repriced concrete. It still has to be submitted.
+        Changed         Was             Now                   Cost
+        cheapest rebar  1.10 from acme  1.20 from birch  +1,000.00
+        Total           11,900.00       12,900.00        +1,000.00
+
+      """
+    expect bidday("remove concrete steel")
+      == "Removed steel. What it consulted is still on record.\n"
+    expect bidday("show concrete --accepted") == """
+      steel  10,000 x 1.10 (cheapest rebar)  11,000.00
+      pump   900.00                             900.00
+      Total                                  11,900.00
+
+      Consulted:
+        cheapest rebar: 1.10 from acme (stale, now 1.20 from birch)
+
+      """
   })
 }
 
