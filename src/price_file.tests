@@ -2,6 +2,11 @@ import ./samples { pull, quantity, quote, rate, withdraw }
 
 const header = "kind,name,value,supplier,lead\n"
 
+fn refusal(file: Str) -> Text {
+  _ = parse(file) catch e { return e.reason }
+  panic("the file was accepted")
+}
+
 test "each kind of row is read" {
   rows = """
     rate,Ready-Mix,142.50,,
@@ -47,9 +52,37 @@ test "a bad row is reported by its line" {
   panic("the row was accepted")
 }
 
-fn refusal(file: Str) -> Text {
-  _ = parse(file) catch e { return e.reason }
-  panic("the file was accepted")
+test "a row with the wrong cells is refused for the first of its mistakes" {
+  bad_pull = "a pull needs a supplier, and has no name, value or lead time"
+  bad_name = "name: must be a name, on one line"
+  bad_value = "every row but a withdrawal needs a value"
+  bad_supplier = "only quotes and withdrawals have a supplier, and they need one"
+  bad_lead = "only a quote has a lead time"
+  for (rows, reason) in [
+    (["pull,,,,", "pull,sand,,pit,", "pull,,1,pit,", "pull,,,pit,3"], bad_pull),
+    (["rate,,,pit,3", "quantity,,1,,", "quote,,1,pit,", "withdraw,,1,,3"], bad_name),
+    (["rate,sand,,pit,3", "quantity,sand,,,", "quote,sand,,,", "withdraw,sand,1,,3"], bad_value),
+    (
+      ["rate,sand,1,pit,3", "quantity,sand,1,pit,", "quote,sand,1,,", "withdraw,sand,,,3"],
+      bad_supplier,
+    ),
+  ] {
+    for row in rows { expect refusal("{header}{row}\n") == "{reason}, on line 2" }
+  }
+
+  for row in ["rate,sand,1,,3", "quantity,sand,1,,3", "withdraw,sand,,pit,3"] {
+    expect refusal("{header}{row}\n") == "{bad_lead}, on line 2"
+  }
+}
+
+test "of two bad rows the first is reported, and before any repeat" {
+  bad_rows = ["rate,sand,,,", "rate,sand,x,,", "rate,sand", "rate,sa\"nd,1,,"]
+  repeats = "{header}rate,lime,1,,\nrate,lime,2,,\n"
+  for first in bad_rows {
+    alone = refusal("{repeats}{first}\n")
+    expect alone.contains("on line 4")
+    for second in bad_rows { expect refusal("{repeats}{first}\n{second}\n") == alone }
+  }
 }
 
 test "two rows for one thing are refused, even if they agree" {
@@ -173,6 +206,14 @@ test "a blank row does just what an empty line does, wherever it is" (blanks: Li
 
 test "a misspelled heading is refused" {
   expect parse("kind,name,value,supplier,leed\n") fails Unreadable { .. }
+}
+
+test "a missing column is reported on the heading's line, whatever is below it" {
+  heading = each("kind,name,value,supplier", "kind,name,value,supplier,\"a\nnote\"")
+  below = each("", "\n", "\r\n", "\nrate,sand,1,\n", "\nrate,sand,,,\n", "\nrate,\"sand\n")
+  reason = refusal("\n \n{heading}{below}")
+  expect reason.starts_with("lead: there's no column with this name")
+  expect reason.ends_with("on line 3")
 }
 
 test "a file in another encoding is refused, and not read with a garbled name" {
