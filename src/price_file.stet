@@ -7,29 +7,33 @@ import ./prices { Days, Quote, Subject, Update }
 type Kind = rate | quantity | quote | withdraw | pull
 
 data Row { kind: Kind, name: Name?, value: Figure?, supplier: Name?, lead: Days? }
-  where kind is not :pull
-      or supplier is not none and name is none and value is none and lead is none,
-    "a pull needs a supplier, and has no name, value or lead time",
-    name is not none or kind is :pull, "name: must be a name, on one line",
-    (value is none) == (kind is :withdraw | :pull), "every row but a withdrawal needs a value",
-    (supplier is none) == (kind is :rate | :quantity),
-    "only quotes and withdrawals have a supplier, and they need one",
-    lead is none or kind is :quote, "only a quote has a lead time"
 
 Row is csv.Csv
 
 pub data Unreadable { reason: Text }
 
-fn Row.update(self) -> Update {
-  match (@kind, @name, @value, @supplier) {
-    (:rate, some(material), some(price), _) => :rate(material, price)
-    (:quantity, some(item), some(amount), _) => :quantity(item, amount)
-    (:quote, some(material), some(price), some(supplier)) =>
-      :quote(material, supplier, Quote { price, lead: @lead })
-    (:withdraw, some(material), _, some(supplier)) => :withdraw(material, supplier)
-    (:pull, _, _, some(supplier)) => :pull(supplier)
-    else => panic("a Row has the cells that its kind needs")
+// Returns the row's update, or refuses a row that lacks a cell or has one too many.
+fn Row.update(self, line: Int) -> Update {
+  mistake = match (@kind, @name, @value, @supplier, @lead) {
+    // These are the cells that each kind of row needs.
+    (:rate, some(material), some(price), none, none) => return :rate(material, price)
+    (:quantity, some(item), some(amount), none, none) => return :quantity(item, amount)
+    (:quote, some(material), some(price), some(supplier), lead) =>
+      return :quote(material, supplier, Quote { price, lead })
+    (:withdraw, some(material), none, some(supplier), none) => return :withdraw(material, supplier)
+    (:pull, none, none, some(supplier), none) => return :pull(supplier)
+
+    // Any other row is refused for the first of these that fits it.
+    (:pull, _, _, _, _) => "a pull needs a supplier, and has no name, value or lead time"
+    (_, none, _, _, _) => "name: {Name.misfit}"
+    (:rate | :quantity | :quote, _, none, _, _) | (:withdraw, _, some(_), _, _) =>
+      "every row but a withdrawal needs a value"
+    (:rate | :quantity, _, _, some(_), _) | (:quote | :withdraw, _, _, none, _) =>
+      "only quotes and withdrawals have a supplier, and they need one"
+    (_, _, _, _, some(_)) => "only a quote has a lead time"
   }
+
+  fail Unreadable { reason: "{mistake}, on line {line}" }
 }
 
 spec fn has_no_repeats(updates: [Update]) -> Bool {
@@ -103,7 +107,7 @@ const spacing = ascii_set(" \t")
 fn with_blank_rows_emptied(text: Str) -> Text {
   var reader = csv.reader(text, ','), lines = text.split('\n').list()
 
-  // A row that isn't valid CSV is left for `csv.decode` to report, after any mistake above it.
+  // A row that isn't valid CSV is left for `read_rows` to report, after any mistake above it.
   while reader.next() catch _ { false } {
     if reader.row.all(cell => cell.trim_chars(spacing).is_empty()) { lines[reader.line - 1] = "" }
   }
@@ -111,26 +115,46 @@ fn with_blank_rows_emptied(text: Str) -> Text {
   lines.join("\n")
 }
 
-// The line that each row of a file starts on.
-fn row_lines(text: Str) -> List<Int> {
-  var reader = csv.named_reader(text, ','), lines = List<Int>()
-  while reader.next() { lines.push(reader.line) }
-  lines
+const trimmed = csv.RecordOptions { trim_cells: true }
+
+// Returns a reader that's past the heading. All five columns have to be there, even if there are no
+// rows, so that a misspelled heading can't lose the lead times.
+fn read_heading(text: Str) -> csv.Reader {
+  reader = csv.named_reader(text, ',')
+  last_line = reader.line + reader.names.sum(name => name.count("\n"))
+  var heading = ""
+  for at, line in text.split('\n') {
+    if at == last_line { break }
+    heading += "{line}\n"
+  }
+
+  _ = csv.decode<Row>(heading, ',', trimmed)
+  reader
 }
 
-// All five columns have to be there, so that a misspelled heading can't lose the lead times.
+// Returns each row's update, and the line that the row starts on. It stops at the first mistake.
+fn read_rows(text: Str) -> (List<Update>, List<Int>) {
+  var reader = read_heading(text), updates = List<Update>(), lines = List<Int>()
+  while reader.next() {
+    updates.push(reader.decode<Row>(trimmed).update(reader.line))
+    lines.push(reader.line)
+  }
+
+  (updates, lines)
+}
+
 pub fn parse(contents: [u8]) -> List<Update> {
   claim if succeeds { has_no_repeats(result) and quotes_no_pulled_supplier(result) }
 
-  written = contents.utf8() else fail Unreadable { reason: "it isn't UTF-8" }
-  text = with_blank_rows_emptied(written)
-  rows = csv.decode<Row>(text, ',', csv.RecordOptions { trim_cells: true }) catch e {
-    fail Unreadable { reason: "{e}" }
+  text = contents.utf8() else fail Unreadable { reason: "it isn't UTF-8" }
+  (updates, lines) = read_rows(with_blank_rows_emptied(text)) catch e {
+    fail match e {
+      Unreadable(row) => row
+      else => Unreadable { reason: "{e}" }
+    }
   }
 
-  updates = rows.map(row => row.update())
   if first_repeat(updates) is some(repeat) {
-    lines = row_lines(text) catch _ { panic("the file has already been decoded") }
     fail Unreadable {
       reason: "line {lines[repeat.later]} repeats line {lines[repeat.earlier]}: "
         + "give each rate, each quantity and each supplier's quote just one row",
@@ -138,7 +162,6 @@ pub fn parse(contents: [u8]) -> List<Update> {
   }
 
   if first_clash(updates) is some(clash) {
-    lines = row_lines(text) catch _ { panic("the file has already been decoded") }
     fail Unreadable {
       reason: "line {lines[clash.pull]} pulls {clash.supplier}, but line {lines[clash.quote]} is a "
         + "quote from it: remove one, or import the pull first in a file of its own",
