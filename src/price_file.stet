@@ -2,7 +2,7 @@
 import csv
 import ./money { Figure }
 import ./names { Name }
-import ./prices { Days, Quote, Subject, Update }
+import ./prices { Days, Quote, Update }
 
 type Kind = rate | quantity | quote | withdraw | pull
 
@@ -36,9 +36,22 @@ fn Row.update(self, line: Int) -> Update {
   fail Unreadable { reason: "{mistake}, on line {line}" }
 }
 
+// What a row sets or withdraws. Of two rows with one subject, the later would undo the earlier.
+// A pull also undoes its supplier's quotes, which have other subjects: `first_clash` finds those.
+type Subject = rate(Name) | quantity(Name) | quote(material: Name, supplier: Name) | pull(Name)
+
+fn subject(update: Update) -> Subject {
+  match update {
+    :rate(material, _) => :rate(material)
+    :quantity(item, _) => :quantity(item)
+    :quote(material, supplier, _) | :withdraw(material, supplier) => :quote(material, supplier)
+    :pull(supplier) => :pull(supplier)
+  }
+}
+
 spec fn has_no_repeats(updates: [Update]) -> Bool {
   every later in 0..updates.size {
-    every earlier in 0..later { updates[earlier].subject() != updates[later].subject() }
+    every earlier in 0..later { subject(updates[earlier]) != subject(updates[later]) }
   }
 }
 
@@ -48,7 +61,7 @@ data Repeat { earlier: Size, later: Size }
 fn first_repeat(updates: [Update]) -> Repeat? {
   claim if result is some(repeat) {
     repeat.earlier < repeat.later < updates.size
-      and updates[repeat.earlier].subject() == updates[repeat.later].subject()
+      and subject(updates[repeat.earlier]) == subject(updates[repeat.later])
       and has_no_repeats(updates[..repeat.later])
   } else {
     has_no_repeats(updates)
@@ -56,8 +69,8 @@ fn first_repeat(updates: [Update]) -> Repeat? {
 
   var seen = Map<Subject, Size>()
   for at, update in updates {
-    if seen.get(update.subject()) is some(earlier) { return Repeat { earlier, later: at } }
-    seen[update.subject()] = at
+    if seen.get(subject(update)) is some(earlier) { return Repeat { earlier, later: at } }
+    seen[subject(update)] = at
   }
 
   none

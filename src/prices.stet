@@ -24,22 +24,6 @@ pub type Update =
   | withdraw(material: Name, supplier: Name)
   | pull(supplier: Name)  // withdraws all of its quotes
 
-// What an update sets or withdraws. Of two updates to one subject, only the later is in force.
-pub type Subject =
-  | rate(Name)
-  | quantity(Name)
-  | quote(material: Name, supplier: Name)
-  | supplier(Name)
-
-pub fn Update.subject(self) -> Subject {
-  match self {
-    :rate(material, _) => :rate(material)
-    :quantity(item, _) => :quantity(item)
-    :quote(material, supplier, _) | :withdraw(material, supplier) => :quote(material, supplier)
-    :pull(supplier) => :supplier(supplier)
-  }
-}
-
 pub data Prices is Json {
   rates: Map<Name, Figure> = Map(),
   quantities: Map<Name, Figure> = Map(),
