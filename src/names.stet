@@ -28,3 +28,7 @@ pub Name is FromText {
     Name { key }
   }
 }
+
+// A name that's being given its first rate, quantity, quote or markup, and so may be misspelled. A
+// supplier may also be one that was pulled.
+pub type NewName = rate(Name) | quantity(Name) | quote(Name) | supplier(Name) | markup(Name)

@@ -1,7 +1,7 @@
 // What the buyers keep up to date, and the questions that an estimator can ask of it.
 import json { Json }
 import ./money { Figure }
-import ./names { Name }
+import ./names { Name, NewName }
 
 pub type Days = Int where 0 <= it
 
@@ -138,19 +138,6 @@ pub fn Prices.answer_again(self, question: Question, was: Answer) -> Answer {
   now
 }
 
-// A name that's being given its first rate, quantity or quote, and so may be misspelled. A supplier
-// may also be one that was pulled.
-pub type NewName = rate(Name) | quantity(Name) | quote(Name) | supplier(Name)
-
-fn Prices.new_name(self, update: Update) -> NewName? {
-  match update {
-    :rate(material, _) if not @rates.has(material) => :rate(material)
-    :quantity(item, _) if not @quantities.has(item) => :quantity(item)
-    :quote(material, _, _) if not @is_quoted(material) => :quote(material)
-    else => none
-  }
-}
-
 // A material stays in `quotes` after its last quote is withdrawn.
 fn Prices.is_quoted(self, material: Name) -> Bool {
   @quotes.get(material) is some(offers) and not offers.is_empty()
@@ -160,8 +147,9 @@ pub spec fn gives_quote_from(updates: [Update], supplier: Name) -> Bool {
   any update in updates { update is :quote(_, from, _) and from == supplier }
 }
 
-// Returns the suppliers that these updates give a quote, and that have none on offer.
-fn Prices.new_suppliers(self, updates: [Update]) -> Set<Name> {
+// Returns the suppliers that these updates give a quote, and that have none on offer. Quotes are
+// kept by material, so this looks for them all in one pass, and not in a pass for each.
+fn Prices.absent_suppliers(self, updates: [Update]) -> Set<Name> {
   claim every supplier: Name {
     result.has(supplier) == (@has_no_quote_from(supplier) and gives_quote_from(updates, supplier))
   }
@@ -196,17 +184,22 @@ pub fn Prices.new_names(self, updates: [Update]) -> Set<NewName> {
       == (@has_no_quote_from(supplier) and gives_quote_from(updates, supplier))
   }
 
-  new_suppliers = @new_suppliers(updates)
+  absent = @absent_suppliers(updates)
   var found = Set<NewName>()
   for at, update in updates {
     invariant every supplier: Name {
       found.has(:supplier(supplier))
-        == (new_suppliers.has(supplier) and gives_quote_from(updates[..at], supplier))
+        == (absent.has(supplier) and gives_quote_from(updates[..at], supplier))
     }
 
-    if @new_name(update) is some(name) { found.add(name) }
-    if update is :quote(_, supplier, _) and new_suppliers.has(supplier) {
-      found.add(:supplier(supplier))
+    match update {
+      :rate(material, _) => if not @rates.has(material) { found.add(:rate(material)) }
+      :quantity(item, _) => if not @quantities.has(item) { found.add(:quantity(item)) }
+      :quote(material, supplier, _) => {
+        if not @is_quoted(material) { found.add(:quote(material)) }
+        if absent.has(supplier) { found.add(:supplier(supplier)) }
+      }
+      :withdraw(_, _) | :pull(_) => {}
     }
   }
 

@@ -6,8 +6,8 @@ import ./money {
   BigCents, Cents, amount_text, big_amount_text, big_difference_text, difference_text, price_text,
   quantity_text, widen,
 }
-import ./names { Name }
-import ./prices { Answer, Days, NewName, Prices, Question, Update }
+import ./names { Name, NewName }
+import ./prices { Answer, Days, Prices, Question, Update }
 import ./review { Cost, Review, review }
 import ./sheet { Line, Sheet }
 
@@ -34,18 +34,19 @@ pub fn pulled(supplier: Name, materials: [Name]) -> Text {
   materials.sorted().map(material => updated(:withdraw(material, supplier))).join("")
 }
 
-fn new_name_text(new_name: NewName) -> Text {
-  match new_name {
+fn new_name_line(new_name: NewName) -> Text {
+  described = match new_name {
     :rate(material) => "rate {material}"
     :quantity(item) => "quantity {item}"
     :quote(material) => "quote {material}"
     :supplier(supplier) => "supplier {supplier}"
+    :markup(name) => "markup {name}"
   }
+
+  "New name: {described}\n"
 }
 
-pub fn new_names(names: Set<NewName>) -> Text {
-  names.map(name => "New name: {new_name_text(name)}\n").join("")
-}
+pub fn new_names(names: Set<NewName>) -> Text { names.map(name => new_name_line(name)).join("") }
 
 pub fn price_list(prices: Prices) -> Text {
   var rows = List<List<Text>>()
@@ -187,7 +188,7 @@ fn basis_text(basis: Basis) -> Text {
 }
 
 pub fn markup_saved(name: Name, basis: Basis, is_new: Bool) -> Text {
-  warning = if is_new { "New name: markup {name}\n" } else { "" }
+  warning = if is_new { new_name_line(:markup(name)) } else { "" }
   "Saved: markup {name} {basis_text(basis)}\n{warning}"
 }
 
