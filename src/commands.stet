@@ -7,7 +7,7 @@ import ./money { BigCents, amount_text, big_amount_text }
 import ./names { Name }
 import ./options { Command }
 import ./price_file
-import ./prices { Quote, Update }
+import ./prices { Entry, Quote }
 import ./reports
 import ./sessions
 import ./store { Store }
@@ -31,20 +31,29 @@ spec fn has_reported_new_suppliers() -> Bool {
     }
 }
 
-fn update_prices(store: Store, update: Update) -> Text {
+fn set_entry(store: Store, entry: Entry) -> Text {
   claim before Store.save_job(_, saved) {
-    last Store.load returned job and saved.prices.follows(job.prices, update)
+    last Store.load returned job and saved.prices.follows(job.prices, :set(entry))
   }
 
   claim if succeeds { has_reported_new_suppliers() }
 
   new_names = store.change((edit job) => {
-    names = job.prices.new_names([update])
-    job.update(update)
+    names = job.prices.new_names([:set(entry)])
+    job.update(:set(entry))
     names
   })
 
-  reports.updated(update) + reports.new_names(new_names)
+  reports.entry_saved(entry) + reports.new_names(new_names)
+}
+
+fn withdraw(store: Store, material: Name, supplier: Name) -> Text {
+  claim before Store.save_job(_, saved) {
+    last Store.load returned job and saved.prices.follows(job.prices, :withdraw(material, supplier))
+  }
+
+  store.change((edit job) => job.update(:withdraw(material, supplier)))
+  reports.withdrawn(supplier, [material])
 }
 
 fn pull(store: Store, supplier: Name) -> Text {
@@ -61,7 +70,7 @@ fn pull(store: Store, supplier: Name) -> Text {
     quoted
   })
 
-  reports.pulled(supplier, materials)
+  reports.withdrawn(supplier, materials)
 }
 
 // The file is read before the lock is taken, since it may be a slow pipe.
@@ -210,11 +219,11 @@ pub fn run(path: Path, wait: Duration, command: Command) -> Text {
   store = Store.open(path, wait, create: command is :init)
   match command {
     :init => init(store)
-    :rate(material, price) => update_prices(store, :rate(material, price))
-    :quantity(item, amount) => update_prices(store, :quantity(item, amount))
+    :rate(material, price) => set_entry(store, :rate(material, price))
+    :quantity(item, amount) => set_entry(store, :quantity(item, amount))
     :quote(material, supplier, price, terms) =>
-      update_prices(store, :quote(material, supplier, Quote { price, lead: terms.lead }))
-    :withdraw(material, supplier) => update_prices(store, :withdraw(material, supplier))
+      set_entry(store, :quote(material, supplier, Quote { price, lead: terms.lead }))
+    :withdraw(material, supplier) => withdraw(store, material, supplier)
     :pull(supplier) => pull(store, supplier)
     :import(file) => import_prices(store, file.path())
     :prices => reports.price_list(store.load().prices)

@@ -16,10 +16,10 @@ pub data Unreadable { reason: Text }
 fn Row.update(self, line: Int) -> Update {
   mistake = match (@kind, @name, @value, @supplier, @lead) {
     // These are the cells that each kind of row needs.
-    (:rate, some(material), some(price), none, none) => return :rate(material, price)
-    (:quantity, some(item), some(amount), none, none) => return :quantity(item, amount)
+    (:rate, some(material), some(price), none, none) => return :set(:rate(material, price))
+    (:quantity, some(item), some(amount), none, none) => return :set(:quantity(item, amount))
     (:quote, some(material), some(price), some(supplier), lead) =>
-      return :quote(material, supplier, Quote { price, lead })
+      return :set(:quote(material, supplier, Quote { price, lead }))
     (:withdraw, some(material), none, some(supplier), none) => return :withdraw(material, supplier)
     (:pull, none, none, some(supplier), none) => return :pull(supplier)
 
@@ -42,9 +42,10 @@ type Subject = rate(Name) | quantity(Name) | quote(material: Name, supplier: Nam
 
 fn subject(update: Update) -> Subject {
   match update {
-    :rate(material, _) => :rate(material)
-    :quantity(item, _) => :quantity(item)
-    :quote(material, supplier, _) | :withdraw(material, supplier) => :quote(material, supplier)
+    :set(:rate(material, _)) => :rate(material)
+    :set(:quantity(item, _)) => :quantity(item)
+    :set(:quote(material, supplier, _)) | :withdraw(material, supplier) =>
+      :quote(material, supplier)
     :pull(supplier) => :pull(supplier)
   }
 }
@@ -79,7 +80,7 @@ fn first_repeat(updates: [Update]) -> Repeat? {
 spec fn quotes_no_pulled_supplier(updates: [Update]) -> Bool {
   every pull in updates {
     every quote in updates {
-      not (pull is :pull(pulled) and quote is :quote(_, from, _) and from == pulled)
+      not (pull is :pull(pulled) and quote is :set(:quote(_, from, _)) and from == pulled)
     }
   }
 }
@@ -90,7 +91,7 @@ data Clash { supplier: Name, pull: Size, quote: Size }
 fn first_clash(updates: [Update]) -> Clash? {
   claim if result is some(clash) {
     updates.get(clash.pull) == :pull(clash.supplier)
-      and updates.get(clash.quote) is some(:quote(_, from, _))
+      and updates.get(clash.quote) is some(:set(:quote(_, from, _)))
       and from == clash.supplier
   } else {
     quotes_no_pulled_supplier(updates)
@@ -106,7 +107,7 @@ fn first_clash(updates: [Update]) -> Clash? {
   }
 
   for at, update in updates {
-    if update is :quote(_, supplier, _) and pulls.get(supplier) is some(pull) {
+    if update is :set(:quote(_, supplier, _)) and pulls.get(supplier) is some(pull) {
       return Clash { supplier, pull, quote: at }
     }
   }

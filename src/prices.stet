@@ -17,10 +17,14 @@ pub Question is Json
 pub type Answer = nothing | figure(Figure) | offer(supplier: Name, price: Figure)
 pub Answer is Json
 
-pub type Update =
+// One row of the price list.
+pub type Entry =
   | rate(material: Name, price: Figure)
   | quantity(item: Name, amount: Figure)
   | quote(material: Name, supplier: Name, quote: Quote)
+
+pub type Update =
+  | set(Entry)
   | withdraw(material: Name, supplier: Name)
   | pull(supplier: Name)  // withdraws all of its quotes
 
@@ -144,7 +148,7 @@ fn Prices.is_quoted(self, material: Name) -> Bool {
 }
 
 pub spec fn gives_quote_from(updates: [Update], supplier: Name) -> Bool {
-  any update in updates { update is :quote(_, from, _) and from == supplier }
+  any update in updates { update is :set(:quote(_, from, _)) and from == supplier }
 }
 
 // Returns the suppliers that these updates give a quote, and that have none on offer. Quotes are
@@ -160,7 +164,7 @@ fn Prices.absent_suppliers(self, updates: [Update]) -> Set<Name> {
       absent.has(supplier) == gives_quote_from(updates[..at], supplier)
     }
 
-    if update is :quote(_, supplier, _) { absent.add(supplier) }
+    if update is :set(:quote(_, supplier, _)) { absent.add(supplier) }
   }
 
   for _, offers in @quotes {
@@ -193,9 +197,9 @@ pub fn Prices.new_names(self, updates: [Update]) -> Set<NewName> {
     }
 
     match update {
-      :rate(material, _) => if not @rates.has(material) { found.add(:rate(material)) }
-      :quantity(item, _) => if not @quantities.has(item) { found.add(:quantity(item)) }
-      :quote(material, supplier, _) => {
+      :set(:rate(material, _)) => if not @rates.has(material) { found.add(:rate(material)) }
+      :set(:quantity(item, _)) => if not @quantities.has(item) { found.add(:quantity(item)) }
+      :set(:quote(material, supplier, _)) => {
         if not @is_quoted(material) { found.add(:quote(material)) }
         if absent.has(supplier) { found.add(:supplier(supplier)) }
       }
@@ -210,9 +214,9 @@ pub fn Prices.new_names(self, updates: [Update]) -> Set<NewName> {
 // may be to any material's quotes.
 pub spec fn Update.concerns(self, question: Question) -> Bool {
   match self {
-    :rate(material, _) => question == :rate(material)
-    :quantity(item, _) => question == :quantity(item)
-    :quote(material, _, _) | :withdraw(material, _) =>
+    :set(:rate(material, _)) => question == :rate(material)
+    :set(:quantity(item, _)) => question == :quantity(item)
+    :set(:quote(material, _, _)) | :withdraw(material, _) =>
       question is :cheapest(search) and search.material == material
     :pull(_) => question is :cheapest(_)
   }
@@ -222,14 +226,14 @@ pub spec fn Update.concerns(self, question: Question) -> Bool {
 pub spec fn Prices.follows(self, earlier: Prices, update: Update) -> Bool {
   rates_follow = every material: Name {
     @rates.get(material) == match update {
-      :rate(named, price) if named == material => some(price)
+      :set(:rate(named, price)) if named == material => some(price)
       else => earlier.rates.get(material)
     }
   }
 
   quantities_follow = every item: Name {
     @quantities.get(item) == match update {
-      :quantity(named, amount) if named == item => some(amount)
+      :set(:quantity(named, amount)) if named == item => some(amount)
       else => earlier.quantities.get(item)
     }
   }
@@ -237,7 +241,7 @@ pub spec fn Prices.follows(self, earlier: Prices, update: Update) -> Bool {
   quotes_follow = every material: Name {
     every supplier: Name {
       @quote(material, supplier) == match update {
-        :quote(named, from, quote) if named == material and from == supplier => some(quote)
+        :set(:quote(named, from, quote)) if named == material and from == supplier => some(quote)
         :withdraw(named, from) if named == material and from == supplier => none
         :pull(from) if from == supplier => none
         else => earlier.quote(material, supplier)
@@ -251,9 +255,9 @@ pub spec fn Prices.follows(self, earlier: Prices, update: Update) -> Bool {
 // These prices have what the update gave, or lack the quotes that it withdrew.
 pub spec fn Prices.has_in_force(self, update: Update) -> Bool {
   match update {
-    :rate(material, price) => @rates.get(material) == price
-    :quantity(item, amount) => @quantities.get(item) == amount
-    :quote(material, supplier, quote) => @quote(material, supplier) == quote
+    :set(:rate(material, price)) => @rates.get(material) == price
+    :set(:quantity(item, amount)) => @quantities.get(item) == amount
+    :set(:quote(material, supplier, quote)) => @quote(material, supplier) == quote
     :withdraw(material, supplier) => @quote(material, supplier) is none
     :pull(supplier) => @has_no_quote_from(supplier)
   }
@@ -271,9 +275,10 @@ pub fn Prices.apply(edit self, update: Update) {
   }
 
   match update {
-    :rate(material, price) => @rates[material] = price
-    :quantity(item, amount) => @quantities[item] = amount
-    :quote(material, supplier, quote) => @quotes.get_or_insert(material, Map())[supplier] = quote
+    :set(:rate(material, price)) => @rates[material] = price
+    :set(:quantity(item, amount)) => @quantities[item] = amount
+    :set(:quote(material, supplier, quote)) =>
+      @quotes.get_or_insert(material, Map())[supplier] = quote
     :withdraw(material, supplier) => if edit @quotes.get(material) is some(offers) {
       offers.swap_remove(supplier)
     }

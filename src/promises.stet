@@ -30,7 +30,7 @@ pub fn a_moved_rate_is_a_conflict(
   proved require sheet.readings.get(:rate(material)) is some(seen) and seen.value() != price
   claim result
 
-  prices.apply(:rate(material, price))
+  prices.apply(:set(:rate(material, price)))
   not sheet.is_current(prices)
 }
 
@@ -43,7 +43,7 @@ pub fn a_moved_quantity_is_a_conflict(
   proved require sheet.readings.get(:quantity(item)) is some(seen) and seen.value() != amount
   claim result
 
-  prices.apply(:quantity(item, amount))
+  prices.apply(:set(:quantity(item, amount)))
   not sheet.is_current(prices)
 }
 
@@ -59,7 +59,7 @@ pub fn a_cheaper_quote_is_a_conflict(
   proved require if search.within is some(limit) { quote.lead is some(days) and days <= limit }
   claim result
 
-  prices.apply(:quote(search.material, supplier, quote))
+  prices.apply(:set(:quote(search.material, supplier, quote)))
   not sheet.is_current(prices)
 }
 
@@ -123,7 +123,7 @@ pub fn a_quote_that_loses_is_no_conflict(
 
   var sheet = Sheet.new()
   sheet.consult(prices, :cheapest(search))
-  prices.apply(:quote(search.material, supplier, quote))
+  prices.apply(:set(:quote(search.material, supplier, quote)))
   sheet.is_current(prices)
 }
 

@@ -7,31 +7,29 @@ import ./money {
   quantity_text, widen,
 }
 import ./names { Name, NewName }
-import ./prices { Answer, Days, Prices, Question, Update }
+import ./prices { Answer, Days, Entry, Prices, Question }
 import ./review { Cost, Review, review }
 import ./sheet { Line, Sheet }
 
 fn days_text(days: Days) -> Text { days.with_noun("day", "days") }
 
-// The cells that describe an update: its kind, its name, its number, and for a quote, its terms.
-fn update_row(update: Update) -> List<Text> {
-  match update {
+// The cells that describe an entry: its kind, its name, its number, and for a quote, its terms.
+fn entry_row(entry: Entry) -> List<Text> {
+  match entry {
     :rate(material, price) => ["rate", "{material}", price_text(price)]
     :quantity(item, amount) => ["quantity", "{item}", quantity_text(amount)]
     :quote(material, supplier, quote) => {
       lead = if quote.lead is some(days) { " in {days_text(days)}" } else { "" }
       ["quote", "{material}", price_text(quote.price), "from {supplier}{lead}"]
     }
-    :withdraw(material, supplier) => ["quote", "{material}", "withdrawn", "by {supplier}"]
-    :pull(_) => panic("a pull is reported as its withdrawals")
   }
 }
 
-pub fn updated(update: Update) -> Text { "Saved: {update_row(update).join(" ")}\n" }
+pub fn entry_saved(entry: Entry) -> Text { "Saved: {entry_row(entry).join(" ")}\n" }
 
 // The materials are in the order of the price list.
-pub fn pulled(supplier: Name, materials: [Name]) -> Text {
-  materials.sorted().map(material => updated(:withdraw(material, supplier))).join("")
+pub fn withdrawn(supplier: Name, materials: [Name]) -> Text {
+  materials.sorted().map(material => "Saved: quote {material} withdrawn by {supplier}\n").join("")
 }
 
 fn new_name_line(new_name: NewName) -> Text {
@@ -51,16 +49,16 @@ pub fn new_names(names: Set<NewName>) -> Text { names.map(name => new_name_line(
 pub fn price_list(prices: Prices) -> Text {
   var rows = List<List<Text>>()
   for item in prices.quantities.keys().sorted() {
-    rows.push(update_row(:quantity(item, prices.quantities[item])))
+    rows.push(entry_row(:quantity(item, prices.quantities[item])))
   }
 
   for material in prices.rates.keys().sorted() {
-    rows.push(update_row(:rate(material, prices.rates[material])))
+    rows.push(entry_row(:rate(material, prices.rates[material])))
   }
 
   for material in prices.quotes.keys().sorted() {
     for offer in prices.quotes[material].entry_list().sorted_by(offer => offer.value.price) {
-      rows.push(update_row(:quote(material, offer.key, offer.value)))
+      rows.push(entry_row(:quote(material, offer.key, offer.value)))
     }
   }
 

@@ -6,12 +6,12 @@ import ./sheet { Line, Sheet }
 
 pub fn name(text: Str) -> Name { Name.read(text) else panic("a test's names are valid") }
 
-pub fn rate(material: Str, price: Figure) -> Update { :rate(name(material), price) }
+pub fn rate(material: Str, price: Figure) -> Update { :set(:rate(name(material), price)) }
 
-pub fn quantity(item: Str, amount: Figure) -> Update { :quantity(name(item), amount) }
+pub fn quantity(item: Str, amount: Figure) -> Update { :set(:quantity(name(item), amount)) }
 
 pub fn quote(material: Str, supplier: Str, price: Figure, lead: Days? = none) -> Update {
-  :quote(name(material), name(supplier), Quote { price, lead })
+  :set(:quote(name(material), name(supplier), Quote { price, lead }))
 }
 
 pub fn withdraw(material: Str, supplier: Str) -> Update {
