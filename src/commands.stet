@@ -124,13 +124,13 @@ fn submit(store: Store, name: Name) -> Text {
       and sheet.is_finished()
   }
 
-  total = store.change((edit job) => {
+  cost = store.change((edit job) => {
     sheet = store.load_session(name, job.section(name))
     job.submit(name, sheet)
-    sheet.total()
+    sheet.cost()
   })
 
-  "Accepted {name} at {amount_text(total)}.\n"
+  "Accepted {name} at {amount_text(cost)}.\n"
 }
 
 fn discard(store: Store, name: Name) -> Text {
@@ -172,9 +172,9 @@ fn bid(store: Store) -> Text {
   reports.bid_form(job, job.bid_form(store.revised_sections(job)))
 }
 
-fn seal(store: Store, total: BigCents) -> Text {
-  store.seal(total)
-  "Sealed at {big_amount_text(total)}.\n"
+fn seal(store: Store, stated: BigCents) -> Text {
+  store.seal(stated)
+  "Sealed at {big_amount_text(stated)}.\n"
 }
 
 pub fn run(path: Path, wait: Duration, command: Command) -> Text {

@@ -1,4 +1,5 @@
-// One job's shared state, and the rules for changing it.
+// One job's shared state, and the rules for changing it. Its cost is the sum of the accepted
+// sections, and its bid is that cost plus every markup.
 import big
 import json { Json }
 import system
@@ -22,15 +23,15 @@ pub table Status | label: Str {
 }
 
 // It's saved as its digits. A bare BigCents would be too, but JSON refuses to read a very long one.
-pub data SealedTotal { cents: BigCents }
+pub data SealedBid { cents: BigCents }
 
-pub SealedTotal is Shown, FromText {
+pub SealedBid is Shown, FromText {
   is_number = true
 
   fn text(self) -> Text { @cents.decimal() }
 
-  fn read(text: Str) -> SealedTotal? {
-    SealedTotal { cents: try big.Integer.parse_decimal(text, system.no_limit) }
+  fn read(text: Str) -> SealedBid? {
+    SealedBid { cents: try big.Integer.parse_decimal(text, system.no_limit) }
   }
 }
 
@@ -38,20 +39,23 @@ pub type Job {
   pub readonly prices: Prices = Prices {},
   pub readonly sections: Map<Name, Section> = Map(),
   pub readonly markups: Markups = Markups.new(),
-  pub readonly sealed_total: SealedTotal? = none,
+  pub readonly sealed_bid: SealedBid? = none,
   // Numbers aren't reused, so a dropped section's work can't come back.
   pub readonly last_session: Int = 0,
 }
   // Nothing in a sealed job ever changes.
   claim every method {
-    if (old self).sealed_total is not none { identical(self, old self) }
+    if (old self).sealed_bid is not none { identical(self, old self) }
   }
 
   // Every session's number has been used up, and stays so.
   claim every _, section in @sections { section.session <= @last_session }
   claim every method { @last_session >= (old self).last_session }
 
-pub Job is Json { is_saved = true }
+pub Job is Json {
+  is_saved = true
+  sealed_bid as "sealed_total"
+}
 
 pub type Refusal =
   | no_quote(material: Name, supplier: Name)
@@ -113,21 +117,21 @@ pub fn Job.new() -> Job { Job {} }
 spec fn Job.keeps_all_but(self, name: Name, earlier: Job) -> Bool {
   identical(@prices, earlier.prices)
     and identical(@markups, earlier.markups)
-    and @sealed_total == earlier.sealed_total
+    and @sealed_bid == earlier.sealed_bid
     and every other: Name {
       other == name or identical(@sections.get(other), earlier.sections.get(other))
     }
 }
 
 pub fn Job.check_unsealed(self) {
-  claim succeeds == (@sealed_total is none)
+  claim succeeds == (@sealed_bid is none)
 
-  if @sealed_total is not none { fail Refusal.sealed }
+  if @sealed_bid is not none { fail Refusal.sealed }
 }
 
 pub fn Job.update(edit self, update: Update) {
   claim fails
-    == ((old @sealed_total) is not none
+    == ((old @sealed_bid) is not none
       or update is :withdraw(material, supplier) and (old @prices).quote(material, supplier) is none
       or update is :pull(pulled) and (old @prices).has_no_quote_from(pulled))
   claim if succeeds { @prices.follows(old @prices, update) } else { identical(self, old self) }
@@ -148,7 +152,7 @@ pub fn Job.update(edit self, update: Update) {
 }
 
 pub fn Job.set_markup(edit self, name: Name, basis: Basis) {
-  claim succeeds == ((old @sealed_total) is none and (old @markups).has_room_for(name, basis))
+  claim succeeds == ((old @sealed_bid) is none and (old @markups).has_room_for(name, basis))
   claim if succeeds { @markups.bases.get(name) == basis } else { identical(self, old self) }
   claim identical(self, Job { ..old self, markups: @markups })
   claim every other: Name {
@@ -160,7 +164,7 @@ pub fn Job.set_markup(edit self, name: Name, basis: Basis) {
 }
 
 pub fn Job.remove_markup(edit self, name: Name) {
-  claim succeeds == ((old @sealed_total) is none and (old @markups).bases.has(name))
+  claim succeeds == ((old @sealed_bid) is none and (old @markups).bases.has(name))
   claim if succeeds { not @markups.bases.has(name) } else { identical(self, old self) }
   claim identical(self, Job { ..old self, markups: @markups })
   claim every other: Name {
@@ -179,7 +183,7 @@ pub fn Job.section(self, name: Name) -> read Section {
 
 pub fn Job.open_section(edit self, name: Name, session: Int) {
   proved require session > @last_session
-  claim succeeds == ((old @sealed_total) is none and not (old @sections).has(name))
+  claim succeeds == ((old @sealed_bid) is none and not (old @sections).has(name))
   claim if fails { identical(self, old self) }
   claim @keeps_all_but(name, old self)
 
@@ -199,7 +203,7 @@ pub fn Job.open_section(edit self, name: Name, session: Int) {
 }
 
 pub fn Job.drop_section(edit self, name: Name) {
-  claim succeeds == ((old @sealed_total) is none and (old @sections).has(name))
+  claim succeeds == ((old @sealed_bid) is none and (old @sections).has(name))
   claim if succeeds { not @sections.has(name) } else { identical(self, old self) }
   claim @keeps_all_but(name, old self)
 
@@ -212,7 +216,7 @@ pub fn Job.drop_section(edit self, name: Name) {
 pub fn Job.submit(edit self, name: Name, sheet: Sheet) {
   // A finished sheet is accepted if what it consulted still holds, and only then.
   claim succeeds
-    == ((old @sealed_total) is none
+    == ((old @sealed_bid) is none
       and (old @sections).has(name)
       and sheet.is_finished()
       and sheet.stands_on(old @prices))
@@ -225,7 +229,7 @@ pub fn Job.submit(edit self, name: Name, sheet: Sheet) {
 
   // A stale sheet comes back with its review against the job's prices, whatever else is wrong with
   // it.
-  claim if (old @sealed_total) is none
+  claim if (old @sealed_bid) is none
       and (old @sections).has(name)
       and not sheet.stands_on(old @prices) {
     fails Returned(back)
@@ -268,20 +272,20 @@ fn Section.cost(self) -> Cents {
       0
     }
 
-  @accepted?.total() else 0
+  @accepted?.cost() else 0
 }
 
-// The cost: the sum of the sections as they were accepted.
-pub fn Job.total(self) -> Cents {
+// The sum of the sections as they were accepted, before any markup.
+pub fn Job.cost(self) -> Cents {
   claim result == @sum_of_lines()
 
   @sections.values().sum(section => section.cost())
 }
 
 pub fn Job.bid(self) -> Bid {
-  claim result.total.value() == @marked_up_total()
+  claim result.amount.value() == @bid_on_lines()
 
-  @markups.apply_to(@total())
+  @markups.apply_to(@cost())
 }
 
 // The bid with each accepted section at current prices, or none if a line would be unpriced.
@@ -290,10 +294,10 @@ pub fn Job.bid_if_refreshed(self) -> BigCents? {
   for _, section in @sections {
     sheet = (section.accepted else continue).refreshed(@prices)
     if not sheet.unpriced_lines().is_empty() { return none }
-    cost += sheet.total()
+    cost += sheet.cost()
   }
 
-  @markups.apply_to(cost).total
+  @markups.apply_to(cost).amount
 }
 
 // Returns the first thing that stops the bid from being ready. A sealed one is still ready.
@@ -306,7 +310,7 @@ pub fn Job.obstacle(self, revised: Set<Name>) -> Refusal? {
     if status is not :current { return :not_current(name, status) }
   }
 
-  if @bid().total.compare(widen(0)) < 0 { :below_zero } else { none }
+  if @bid().amount.compare(widen(0)) < 0 { :below_zero } else { none }
 }
 
 spec fn Job.is_all_current(self) -> Bool {
@@ -324,18 +328,18 @@ spec fn Job.sum_of_lines(self) -> Int {
   })
 }
 
-spec fn Job.marked_up_total(self) -> Int { @markups.bid_on(@sum_of_lines()) }
+spec fn Job.bid_on_lines(self) -> Int { @markups.bid_on(@sum_of_lines()) }
 
 spec fn Job.is_ready(self, revised: Set<Name>) -> Bool {
   not @sections.is_empty()
     and @is_all_current()
     and (every name, _ in @sections { not revised.has(name) })
-    and @marked_up_total() >= 0
+    and @bid_on_lines() >= 0
 }
 
 pub fn Job.bid_form(self, revised: Set<Name>) -> List<FormRow> {
   claim succeeds == @is_ready(revised)
-  claim if succeeds { result.sum(row => row.price.value()) == @marked_up_total() }
+  claim if succeeds { result.sum(row => row.price.value()) == @bid_on_lines() }
 
   // Each section is listed in its turn, at its own cost and within a cent of its exact share.
   claim if succeeds {
@@ -345,14 +349,14 @@ pub fn Job.bid_form(self, revised: Set<Name>) -> List<FormRow> {
   }
 
   claim if succeeds {
-    are_fair_prices(result.map(row => row.price), @marked_up_total(), result.map(row => row.cost))
+    are_fair_prices(result.map(row => row.price), @bid_on_lines(), result.map(row => row.cost))
   }
 
   if @obstacle(revised) is some(refusal) { fail refusal }
 
   names = @sections.keys()
   costs = @sections.values().map(section => section.cost())
-  prices = spread(@bid().total, costs)
+  prices = spread(@bid().amount, costs)
   List.filled_by(names.size, at => FormRow {
     section: names[at],
     cost: costs[at],
@@ -362,33 +366,33 @@ pub fn Job.bid_form(self, revised: Set<Name>) -> List<FormRow> {
 
 pub fn Job.seal(edit self, stated: BigCents, revised: Set<Name>) {
   claim succeeds
-    == ((old @sealed_total) is none and @is_ready(revised) and stated.value() == @marked_up_total())
-  claim if succeeds { @sealed_total?.cents == stated } else { @sealed_total == old @sealed_total }
+    == ((old @sealed_bid) is none and @is_ready(revised) and stated.value() == @bid_on_lines())
+  claim if succeeds { @sealed_bid?.cents == stated } else { @sealed_bid == old @sealed_bid }
   claim identical(@sections, old @sections) and identical(@prices, old @prices)
   claim identical(@markups, old @markups)
 
   @check_unsealed()
   if @obstacle(revised) is some(refusal) { fail refusal }
 
-  total = @bid().total
-  if stated.compare(total) != 0 {
-    if @markups.bases.is_empty() { fail Refusal.wrong_total(stated, total) }
-    fail Refusal.wrong_bid(stated, total)
+  bid = @bid().amount
+  if stated.compare(bid) != 0 {
+    if @markups.bases.is_empty() { fail Refusal.wrong_total(stated, bid) }
+    fail Refusal.wrong_bid(stated, bid)
   }
 
-  @sealed_total = SealedTotal { cents: stated }
+  @sealed_bid = SealedBid { cents: stated }
 }
 
 // Only an edit of the saved file can make this false.
 pub fn Job.is_seal_intact(self) -> Bool {
   claim result
-    == if @sealed_total is some(total) {
-      total.cents.value() == @marked_up_total() and @is_all_current()
+    == if @sealed_bid is some(sealed) {
+      sealed.cents.value() == @bid_on_lines() and @is_all_current()
     } else {
       true
     }
 
-  total = @sealed_total else return true
-  total.cents.compare(@bid().total) == 0
+  sealed = @sealed_bid else return true
+  sealed.cents.compare(@bid().amount) == 0
     and @sections.all((name, _) => @status(name, Set()) is :current)
 }

@@ -58,17 +58,17 @@ claim never uses files except [
 
 // Once a command has read that the bid is sealed, it saves neither the job nor a session.
 claim before Store.save_job(_, _) {
-  Store.lock returned _ and last Store.load returned job and job.sealed_total is none
+  Store.lock returned _ and last Store.load returned job and job.sealed_bid is none
 }
 
 claim before Store.start_session(_, _) {
-  Store.lock returned _ and last Store.load returned job and job.sealed_total is none
+  Store.lock returned _ and last Store.load returned job and job.sealed_bid is none
 }
 
 claim before Store.save_session(_, section, _) {
   any Store.lock_session(_, name) returned _ {
     last Store.load returned job
-      and job.sealed_total is none
+      and job.sealed_bid is none
       and identical(job.sections.get(name), some(section))
   }
 }

@@ -42,7 +42,7 @@ pub MarkupError is Shown {
 pub data Markup { name: Name, basis: Basis, amount: BigCents }
 
 // `markups` is in the order in which they're listed.
-pub data Bid { markups: List<Markup>, total: BigCents }
+pub data Bid { markups: List<Markup>, amount: BigCents }
 
 fn Basis.millionths_of_bid(self) -> Int {
   claim result == if self is :of_bid(percent) { percent.units } else { 0 }
@@ -137,31 +137,31 @@ fn percent_of(figure: BigCents, percent: Percent, whole: Int = hundred_percent) 
 }
 
 spec fn Bid.adds_up_from(self, cost: Int) -> Bool {
-  @total.value() == cost + @markups.sum(markup => markup.amount.value())
+  @amount.value() == cost + @markups.sum(markup => markup.amount.value())
 }
 
 fn Bid.add(edit self, take markup: Markup) {
-  @total = @total.add(markup.amount)
+  @amount = @amount.add(markup.amount)
   @markups.push(markup)
 }
 
 pub fn Markups.apply_to(self, cost: Cents) -> Bid {
-  claim result.total.value() == @bid_on(cost)
+  claim result.amount.value() == @bid_on(cost)
   claim result.adds_up_from(cost)
 
   // Nothing is added unasked, and nothing but a cut takes the bid below cost.
-  claim if @bases.is_empty() { result.total.value() == cost }
-  claim if @bases.values().all(basis => basis is not :cut(_)) { result.total.value() >= cost }
+  claim if @bases.is_empty() { result.amount.value() == cost }
+  claim if @bases.values().all(basis => basis is not :cut(_)) { result.amount.value() >= cost }
 
-  var bid = Bid { markups: [], total: widen(cost) }
+  var bid = Bid { markups: [], amount: widen(cost) }
   names = @bases.keys()
   bases = @bases.values()
   for at, basis in bases {
-    invariant bid.total.value() == subtotal_after(cost, bases[..at]) and bid.adds_up_from(cost)
+    invariant bid.amount.value() == subtotal_after(cost, bases[..at]) and bid.adds_up_from(cost)
 
     amount = match basis {
       :of_cost(percent) => percent_of(widen(cost), percent)
-      :of_subtotal(percent) => percent_of(bid.total, percent)
+      :of_subtotal(percent) => percent_of(bid.amount, percent)
       :add(sum) => widen(sum.units)
       :cut(sum) => widen(-sum.units)
       :of_bid(_) => continue
@@ -171,10 +171,10 @@ pub fn Markups.apply_to(self, cost: Cents) -> Bid {
   }
 
   // The subtotal is what's left of the bid once these have been taken out of it.
-  subtotal = bid.total
+  subtotal = bid.amount
   rest = hundred_percent - @millionths_of_bid()
   for at, basis in bases {
-    invariant bid.total.value()
+    invariant bid.amount.value()
       == subtotal.value() + charges_on_bid(subtotal.value(), rest, bases[..at])
     invariant bid.adds_up_from(cost)
 

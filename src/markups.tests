@@ -20,7 +20,7 @@ fn Markups.listed(self) -> Text {
 test "each kind of markup is taken on its own figure" {
   bases: List<Basis> = [:of_bid(1.5), :of_cost(8), :cut(1000), :of_subtotal(5.25)]
   expect amounts(5_901_000, bases) == [472_080, -100_000, 329_337, 100_544]
-  expect markups_of(bases).apply_to(5_901_000).total == widen(6_702_961)
+  expect markups_of(bases).apply_to(5_901_000).amount == widen(6_702_961)
 }
 
 test "a subtotal has only the markups above it, and the cost has none" {
@@ -43,7 +43,7 @@ test "a percentage of a negative figure is nothing" {
 
 test "markups that compound are exact however large" {
   markups = markups_of(List.filled(200, Basis.of_subtotal(100)))
-  expect markups.apply_to(3).total == widen(3).shl(200)
+  expect markups.apply_to(3).amount == widen(3).shl(200)
 }
 
 test "a markup keeps its turn when it's set again, but not when it's removed" {
@@ -64,5 +64,5 @@ test "the percentages of the bid come to 50 at most, without the one that's repl
   expect markups.set(name("0"), :of_bid(30.0001)) fails :over_half_of_bid
   markups.set(name("0"), :of_bid(29))
   markups.set(name("2"), :of_bid(1))
-  expect markups.apply_to(100).total == widen(200)
+  expect markups.apply_to(100).amount == widen(200)
 }

@@ -125,7 +125,7 @@ pub fn line(sheet: Sheet, prices: Prices, label: Name, replaced: Line?) -> Text 
 }
 
 fn total_text(sheet: Sheet) -> Text {
-  if sheet.unpriced_lines().is_empty() { amount_text(sheet.total()) } else { "incomplete" }
+  if sheet.unpriced_lines().is_empty() { amount_text(sheet.cost()) } else { "incomplete" }
 }
 
 pub fn worksheet(sheet: Sheet, prices: Prices) -> Text {
@@ -147,7 +147,7 @@ fn cost_text(cost: Cost) -> Text {
 
 fn total_cost_text(found: Review) -> Text {
   if found.before.unpriced_lines().is_empty() and found.after.unpriced_lines().is_empty() {
-    difference_text(found.after.total() - found.before.total())
+    difference_text(found.after.cost() - found.before.cost())
   } else {
     "unknown"
   }
@@ -199,7 +199,7 @@ fn markup_table(job: Job, is_any_stale: Bool) -> Text {
     rows.push(["{markup.name}", basis_text(markup.basis), big_difference_text(markup.amount)])
   }
 
-  rows.push(["Bid", "", big_amount_text(bid.total)])
+  rows.push(["Bid", "", big_amount_text(bid.amount)])
   if is_any_stale {
     rows.push(["If refreshed", "", job.bid_if_refreshed().map(big_amount_text) else "unknown"])
   }
@@ -208,7 +208,7 @@ fn markup_table(job: Job, is_any_stale: Bool) -> Text {
 }
 
 fn verdict(job: Job, revised: Set<Name>) -> Text {
-  if job.sealed_total is some(total) { return "Sealed at {big_amount_text(total.cents)}." }
+  if job.sealed_bid is some(bid) { return "Sealed at {big_amount_text(bid.cents)}." }
   if job.obstacle(revised) is some(obstacle) { return "Not ready to seal: {obstacle}." }
   "Ready to seal."
 }
@@ -220,7 +220,7 @@ pub fn summary(job: Job, revised: Set<Name>) -> Text {
     status = job.status(name, revised)
     var row: List<Text> = ["{name}", status.label]
     if section.accepted is some(sheet) {
-      row.push(amount_text(sheet.total()))
+      row.push(amount_text(sheet.cost()))
       if status is :stale {
         is_any_stale = true
         found = review(sheet, job.prices)
@@ -232,7 +232,7 @@ pub fn summary(job: Job, revised: Set<Name>) -> Text {
     rows.push(row)
   }
 
-  rows.push(["Total", "", amount_text(job.total())])
+  rows.push(["Total", "", amount_text(job.cost())])
   sections = unicode.format_table(rows, [:left, :left, :right, :right])
   "{sections}{markup_table(job, is_any_stale)}{details}\n{verdict(job, revised)}\n"
 }
@@ -244,6 +244,6 @@ fn form_cells(label: Str, cost: Cents, price: BigCents) -> List<Text> {
 pub fn bid_form(job: Job, form: [FormRow]) -> Text {
   var rows: List<List<Text>> = [["Section", "Cost", "Markup", "Price"]]
   for row in form { rows.push(form_cells("{row.section}", row.cost, row.price)) }
-  rows.push(form_cells("Total", job.total(), job.bid().total))
+  rows.push(form_cells("Total", job.cost(), job.bid().amount))
   unicode.format_table(rows, [:left, :right, :right, :right])
 }

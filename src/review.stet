@@ -3,7 +3,7 @@ import ./money { Cents, extend }
 import ./prices { Answer, Prices, Question }
 import ./sheet { Line, Readings, Sheet }
 
-// `cost` is what this change adds to the section's total, with an unpriced line counted as nothing.
+// `cost` is what this change adds to the section's cost, with an unpriced line counted as nothing.
 // That could mislead, so other modules get it only from `Review.costs`.
 pub type Change { pub was: Answer, pub now: Answer, cost: Cents = 0 }
 
@@ -92,7 +92,7 @@ pub fn review(sheet: Sheet, prices: Prices) -> Review {
   }
 
   // No cent of the difference goes unexplained, or is counted twice.
-  claim total_cost(result.changes) == result.after.total() - sheet.total()
+  claim total_cost(result.changes) == result.after.cost() - sheet.cost()
 
   // Each change is charged with what it does to the lines that use it, and nothing else.
   claim every question, change in result.changes {

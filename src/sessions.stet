@@ -50,7 +50,7 @@ pub fn refresh(store: Store, name: Name) -> Text {
 pub fn show(store: Store, name: Name, as_accepted: Bool) -> Text {
   job = store.load()
   section = job.section(name)
-  if not as_accepted and job.sealed_total is none {
+  if not as_accepted and job.sealed_bid is none {
     return reports.worksheet(store.load_session(name, section), job.prices)
   }
 

@@ -95,7 +95,7 @@ pub fn Line.amount(self, readings: Readings) -> Cents? {
   extend(@times, try @quantity_in(readings), try @price_in(readings))
 }
 
-// What the line adds to a total. A sheet with an unpriced line can't be accepted.
+// What the line adds to its sheet's cost. A sheet with an unpriced line can't be accepted.
 pub fn Line.worth(self, readings: Readings) -> Cents {
   claim result == (@comes_to(readings, readings) else 0)
 
@@ -205,7 +205,7 @@ pub fn Sheet.unpriced_lines(self) -> List<Name> {
   @lines.filter_map((label, line) => if line.amount(@readings) is none { label } else { none })
 }
 
-pub fn Sheet.total(self) -> Cents { @lines.values().sum(line => line.worth(@readings)) }
+pub fn Sheet.cost(self) -> Cents { @lines.values().sum(line => line.worth(@readings)) }
 
 // Everything that the sheet consulted is still true of these prices.
 pub spec fn Sheet.stands_on(self, prices: Prices) -> Bool {

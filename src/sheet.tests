@@ -2,7 +2,7 @@ import ./samples { cheapest, name, opening_prices, prices_after, rate, slab_shee
 
 test "pricing a line records what it consulted" {
   sheet = slab_sheet()
-  expect sheet.total() == 3_007_500
+  expect sheet.cost() == 3_007_500
   expect sheet.readings.keys()
     == [:quantity(name("slab")), :rate(name("ready-mix")), cheapest("rebar")]
 }
@@ -11,7 +11,7 @@ test "a second line uses the first reading, though the rate has moved" {
   var sheet = slab_sheet()
   later = prices_after([rate("ready-mix", 999)])
   sheet.set_line(later, name("test cube"), Line { price: :rate(name("ready-mix")) })
-  expect sheet.total() == 3_007_500 + 14_250
+  expect sheet.cost() == 3_007_500 + 14_250
 }
 
 test "a line whose reading found nothing is unpriced" {
@@ -31,7 +31,7 @@ test "a reading outlasts its line, until it's forgotten" {
 
   sheet.forget(cheapest("rebar"))
   expect sheet.forget(cheapest("rebar")) fails :not_consulted
-  expect sheet.readings.size == 2 and sheet.total() == 1_885_500
+  expect sheet.readings.size == 2 and sheet.cost() == 1_885_500
 }
 
 test "a saved sheet whose line has lost its reading is rejected" {

@@ -244,7 +244,7 @@ spec fn is_found_unchanged(section: Section, accepted: Sheet) -> Bool {
 // once the bid is sealed.
 pub fn Store.revised_sections(self, job: Job) -> Set<Name> {
   // No accepted section is passed over unless its session was read, and found to be the same.
-  claim if succeeds and job.sealed_total is none {
+  claim if succeeds and job.sealed_bid is none {
     every name, section in job.sections {
       if section.accepted is some(accepted) and not result.has(name) {
         is_found_unchanged(section, accepted)
@@ -253,7 +253,7 @@ pub fn Store.revised_sections(self, job: Job) -> Set<Name> {
   }
 
   var revised = Set<Name>()
-  if job.sealed_total is not none { return revised }
+  if job.sealed_bid is not none { return revised }
 
   for name, section in job.sections {
     accepted = section.accepted else continue
@@ -301,9 +301,9 @@ pub fn Store.discard_session(self, name: Name) {
 // Every session stays locked from before it's read until the seal is saved. One that's being edited
 // at this moment counts as revised, so the seal never waits for an estimator. The locks are shared,
 // so that another seal's don't look like edits.
-pub fn Store.seal(self, total: BigCents) {
+pub fn Store.seal(self, stated: BigCents) {
   claim before Store.save_job(_, saved) {
-    saved.sealed_total?.cents == total and saved.is_seal_intact()
+    saved.sealed_bid?.cents == stated and saved.is_seal_intact()
   }
 
   // The bid leaves out no work that was in a session.
@@ -318,6 +318,6 @@ pub fn Store.seal(self, total: BigCents) {
     in_use = job.sections.keys().filter(name => not try_lock_session(locks, name, :shared))
     var revised = @revised_sections(job)
     revised.extend(in_use)
-    job.seal(total, revised)
+    job.seal(stated, revised)
   })
 }

@@ -23,7 +23,7 @@ pub fn until_sealed(store: Store, path: Path) -> Text {
   loop {
     job = store.load()
     summary = reports.summary(job, store.revised_sections(job))
-    if job.sealed_total is not none { return "{separator}{summary}" }
+    if job.sealed_bid is not none { return "{separator}{summary}" }
 
     if summary != shown { io.write_stdout("{separator}{summary}") }
     shown = summary
