@@ -68,8 +68,7 @@ pub type Refusal =
   | no_sections
   | not_current(section: Name, status: Status)
   | below_zero
-  | wrong_total(stated: BigCents, actual: BigCents)  // of a job with no markups
-  | wrong_bid(stated: BigCents, actual: BigCents)
+  | wrong_bid(stated: BigCents, actual: BigCents, has_markups: Bool)
   | sealed
 
 pub Refusal is Shown {
@@ -85,10 +84,10 @@ pub Refusal is Shown {
       :no_sections => "the bid has no sections"
       :not_current(section, status) => "{section} is {status.label}"
       :below_zero => "the bid is below zero"
-      :wrong_total(stated, actual) =>
-        "the sections come to {big_amount_text(actual)}, not {big_amount_text(stated)}"
-      :wrong_bid(stated, actual) =>
-        "the bid comes to {big_amount_text(actual)}, not {big_amount_text(stated)}"
+      :wrong_bid(stated, actual, has_markups) => {
+        opening = if has_markups { "the bid comes" } else { "the sections come" }
+        "{opening} to {big_amount_text(actual)}, not {big_amount_text(stated)}"
+      }
       :sealed => "the bid is sealed"
     }
   }
@@ -376,8 +375,7 @@ pub fn Job.seal(edit self, stated: BigCents, revised: Set<Name>) {
 
   bid = @bid().amount
   if stated.compare(bid) != 0 {
-    if @markups.bases.is_empty() { fail Refusal.wrong_total(stated, bid) }
-    fail Refusal.wrong_bid(stated, bid)
+    fail Refusal.wrong_bid(stated, bid, has_markups: not @markups.bases.is_empty())
   }
 
   @sealed_bid = SealedBid { cents: stated }
