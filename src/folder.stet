@@ -57,6 +57,9 @@ pub fn save(folder: io.Folder, name: Str, contents: [u8], overwrite: Overwrite) 
   claim if succeeds { PendingFile.commit returned _ }
 
   access = file_details.metadata_of(folder)
+
+  // A new file's mode is 666 less the umask, and this user's own might shut colleagues out. This
+  // one removes just what the folder's mode lacks. Linux ignores it where there's a default ACL.
   _ = ProcessControl.umask(~access.mode & 0o777)
   options = SaveOptions { mode: 0o666, overwrite }
   file_changes.with_uncommitted_file_in(folder, name, options, draft => {

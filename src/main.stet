@@ -17,24 +17,29 @@ import ./reports
 import ./sheet { EditError }
 import ./store { Store, Trouble }
 
-// Nothing is written except by these.
+// Which code may write or lock: only these functions of the store. Any code may read. This doesn't
+// look inside them, as the next `never uses` does.
 claim never uses files except [
   files.read,
+  // These write. The first makes a new job's folder, and the last a missing lock file.
   Store.open,
   Store.create,
-  Store.open_lock,
   Store.save_job,
   Store.save_session,
   Store.start_session,
-  store.try_lock_session,
+  Store.open_lock,
+  // These lock.
   Store.lock,
+  store.try_lock_session,
 ]
 
-// A command opens one folder, and reaches the job's files only through a folder that's open, since
-// a path may lead to another job by the next time that it's used.
+// A command opens one folder at most.
 claim before io.Folder.open_to_edit(_) { not io.Folder.open_to_edit called }
 
+// How any code, the store included, may reach the job's files: only through the open folder, even
+// to read. A path may lead to another job by the next time that it's used.
 claim never uses files except [
+  // These open the folder, and find a file in it.
   io.Folder.open_to_edit,
   io.Folder.exists,
   io.Folder.read,

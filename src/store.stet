@@ -49,6 +49,8 @@ fn lost_work_text(name: Name) -> Text {
   "the work on {name} can't be read: discard takes the section back to what was last accepted"
 }
 
+// Only the path itself may be a link. An open folder follows none that's inside it, so one that a
+// colleague plants can't lead to this user's files.
 pub fn Store.open(path: Path, wait: Duration, create: Bool = false) -> Store {
   if create { io.make_folders(path) }
 
@@ -59,7 +61,7 @@ pub fn Store.open(path: Path, wait: Duration, create: Bool = false) -> Store {
   Store { opened, wait }
 }
 
-// An open folder follows no link, so one that a colleague plants can't lead to this user's files.
+// Returns the open folder, or fails with `no_job` if there was none to open.
 fn Store.folder(self) -> read io.Folder { @opened else fail Trouble.no_job }
 
 // Returns false if `attempt` hasn't succeeded by the end of the wait.

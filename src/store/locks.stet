@@ -25,6 +25,8 @@ fn Store.lock(self) -> io.File {
 // Returns false if another command has the session. Its byte comes from the section's name, so that
 // it can be locked before the job is read, and so that one open file can lock them all.
 fn try_lock_session(locks: io.File, name: Name, mode: Lock) -> Bool {
+  // A lock can't start past byte 2^62, so the hash loses two of its 64 bits. Every version that
+  // shares a folder has to pick the same byte.
   byte = Int(fnv.hash_64("{name}") >> 2)
   match Disk.lock(locks.handle, byte, 1, mode) {
     :done => true
