@@ -61,7 +61,8 @@ None.
 
 - A section's session lasts through its submissions. Whoever edits the section shares it. There are
   no roles: anyone who can write to the folder can run any command.
-- A session's first reading of something stands until `refresh`, even for lines that are added later.
+- A session's first reading of something stands until `refresh`, even for lines that are added
+  later.
 - Readings are compared by value, so a rate that moves and comes back isn't a change. One that found
   nothing is recorded too: it leaves its lines unpriced, and goes stale when something appears.
 - A reading stays on record after its line is removed, until `forget`. `prices` records nothing, so
