@@ -135,6 +135,9 @@ const trimmed = csv.RecordOptions { trim_cells: true }
 // rows, so that a misspelled heading can't lose the lead times.
 fn read_heading(text: Str) -> csv.Reader {
   reader = csv.named_reader(text, ',')
+
+  // Decoding a row would blame that row for a missing column, so the heading is decoded by itself.
+  // A quoted name in it may span lines.
   last_line = reader.line + reader.names.sum(name => name.count("\n"))
   var heading = ""
   for at, line in text.split('\n') {
